@@ -1,0 +1,123 @@
+// The cabinets in the order that they hang, and the angle pinned between each and the next.
+import json { Json }
+
+pub const max_cabinets = 24
+pub const max_pins = 32
+
+pub type Degrees = Decimal(2)
+pub type Angle = Degrees where 0 <= it <= 20, "Enter an angle from 0 to 20°."
+
+// A rig has up to three kinds of cabinet, whose sizes the technician enters.
+pub table Kind | letter: Str {
+  a            | "A"
+  b            | "B"
+  c            | "C"
+}
+
+pub Kind is Json
+
+// Cabinets go from top to bottom, and hinge `i` joins cabinet `i` to the one below it.
+pub type Chain {
+  pub readonly pins: List<Angle>,
+  pub readonly cabinets: List<Kind>,
+  pub readonly hinges: List<Angle>,
+} where 1 <= pins.size <= max_pins and hinges.size < max_cabinets
+  // Every hinge uses one of the entered pin angles.
+  claim every hinge in @hinges { @pins.has(hinge) }
+  claim @cabinets.size == @hinges.size + 1
+  claim every later in 0..@pins.size {
+    every earlier in 0..later { @pins[earlier] < @pins[later] }
+  }
+
+pub Chain is Json
+
+pub fn Chain.new(top: Kind, pin: Angle) -> Chain {
+  Chain { pins: [pin], cabinets: [top], hinges: [] }
+}
+
+fn gap(a: Degrees, b: Degrees) -> Degrees {
+  if a < b { b - a } else { a - b }
+}
+
+// Of two pins that are equally near, this returns the first.
+fn nearest(pins: [Angle], wanted: Degrees) -> Angle {
+  require pins.size >= 1
+  claim pins.has(result)
+  claim every pin in pins { gap(result, wanted) <= gap(pin, wanted) }
+
+  pins.min_by(pin => gap(pin, wanted)) else panic("there is always a pin")
+}
+
+// Puts one hinge on the pin that's nearest to `wanted`.
+pub fn Chain.bend(edit self, hinge: Size, wanted: Degrees) {
+  require hinge < @hinges.size
+  claim @pins == old @pins and @cabinets == old @cabinets
+  claim every pin in @pins {
+    if pin == wanted { @hinges[hinge] == wanted }
+  }
+
+  claim every other in 0..@hinges.size { other == hinge or @hinges[other] == old @hinges[other] }
+
+  @hinges[hinge] = nearest(@pins, wanted)
+}
+
+// Returns the place in `pins` of the pin that a hinge is on.
+pub fn Chain.pin_index(self, hinge: Size) -> Size {
+  @pins.find(@hinges[hinge]) else panic("every hinge is on a pin")
+}
+
+// Moves one hinge along the pins, and stops at the first or the last.
+pub fn Chain.step(edit self, hinge: Size, steps: Int) {
+  @bend(hinge, @pins[(@pin_index(hinge) + steps).clamp(0, @pins.size - 1)])
+}
+
+// Adds a copy of the bottom cabinet and its hinge, unless the chain is full.
+pub fn Chain.add_cabinet(edit self) {
+  if @cabinets.size == max_cabinets { return }
+  @hinges.push(@hinges.last() else @pins[0])
+  @cabinets.push(@cabinets[@cabinets.size - 1])
+}
+
+// Takes off the bottom cabinet, unless it's the only one.
+pub fn Chain.remove_cabinet(edit self) {
+  if @cabinets.size == 1 { return }
+  @hinges.pop()
+  @cabinets.pop()
+}
+
+pub fn Chain.set_kind(edit self, cabinet: Size, kind: Kind) { @cabinets[cabinet] = kind }
+
+pub fn Chain.add_pin(edit self, pin: Angle) {
+  claim if old @pins.size < max_pins { @pins.has(pin) }
+  claim every other: Angle { other == pin or @pins.has(other) == (old @pins).has(other) }
+  claim @hinges == old @hinges
+
+  if @pins.has(pin) or @pins.size == max_pins { return }
+  @pins.insert(@pins.find_where(other => other > pin) else @pins.size, pin)
+}
+
+// Hinges that were on the pin move to the nearest one that's left. The last pin can't be removed.
+pub fn Chain.remove_pin(edit self, pin: Angle) {
+  claim if old @pins.size > 1 { not @pins.has(pin) }
+  claim @cabinets == old @cabinets
+  claim every i, hinge in old @hinges { hinge == pin or @hinges[i] == hinge }
+
+  if @pins.size == 1 { return }
+  @pins.remove(@pins.find(pin) else return)
+  @hinges = @hinges.map(hinge => nearest(@pins, hinge))
+}
+
+// Builds a chain from top to bottom, with each hinge as near to its angle as the pins allow.
+pub fn Chain.of(pins: [Angle], cabinets: [Kind], hinges: [Angle]) -> Chain {
+  require pins.size >= 1 and hinges.size + 1 == cabinets.size <= max_cabinets
+
+  var chain = Chain(cabinets[0], pins[0])
+  for pin in pins { chain.add_pin(pin) }
+  for i, angle in hinges {
+    chain.add_cabinet()
+    chain.set_kind(i + 1, cabinets[i + 1])
+    chain.bend(i, angle)
+  }
+
+  chain
+}
