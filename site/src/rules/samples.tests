@@ -1,6 +1,7 @@
 // Values with round numbers, so that tests can work out their answers by hand.
 import ./chain { Angle, Chain, Kind }
 import ./field { Field, Mark }
+import ./plan { Plan }
 import ./rig { Frame, Hole, Model, Rig }
 
 // Each cabinet is 40 cm high and 60 cm deep. The frame is as deep, and hole 4 is its middle.
@@ -17,4 +18,8 @@ pub fn plain_rig(hinges: [Angle], hole: Hole = 4) -> Rig {
 // Level from 10 m to 30 m, and then a bank that's 4 m high at 50 m. The fence is at 100 m.
 pub fn bank() -> Field {
   Field.of([Mark(10, 0), Mark(30, 0), Mark(50, 4), Mark(100, 2)]) else panic("out of order")
+}
+
+pub fn plain_plan(hinges: [Angle], hole: Hole = 4) -> Plan {
+  Plan { title: "Test", rig: plain_rig(hinges, hole: hole), field: bank(), fence_limit: 100 }
 }

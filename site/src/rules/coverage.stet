@@ -1,0 +1,43 @@
+// The figures that a plan is judged by. They're rounded here, once, so that what the page shows is
+// what it decides by.
+import math
+import ./plan { Plan }
+import ./rig { Tenths }
+import ./sound { Sound }
+
+const listener_count = 61
+
+pub type Hundredths = Decimal(2)
+
+pub data Listener { distance: F64, level: F64 }
+
+// The listeners are evenly spaced from the barrier to the back, and `unevenness` is the standard
+// deviation of their levels. `fence` is rounded up, so rounding never brings it within a limit.
+pub data Coverage { listeners: List<Listener>, average: F64, unevenness: Hundredths, fence: Tenths }
+
+pub fn Coverage.of(plan: Plan) -> Coverage {
+  sound = Sound.of(plan.rig)
+  field = plan.field
+  (front, back) = (F64(field.barrier().distance), F64(field.back().distance))
+  listeners = List.filled_by(listener_count, i => {
+    distance = front + (back - front) * F64(i) / F64(listener_count - 1)
+    Listener { distance, level: sound.level_at(field.ear_at(distance)) }
+  })
+
+  average = mean(listeners.map(it => it.level))
+  deviation = mean(listeners.map(it => (it.level - average).powi(2))).sqrt()
+  fence = sound.level_at(field.ear_at(F64(field.fence().distance)))
+  Coverage {
+    listeners,
+    average,
+    unevenness: Hundredths.units(whole((deviation * 100.0).round())),
+    fence: Tenths.units(whole((fence * 10.0).ceil())),
+  }
+}
+
+pub fn Coverage.front(self) -> F64 { @listeners[0].level }
+pub fn Coverage.back(self) -> F64 { @listeners[@listeners.size - 1].level }
+
+fn mean(values: [F64]) -> F64 { math.sum(values) / F64(values.size) }
+
+fn whole(rounded: F64) -> Int { rounded.to_int() else panic("a level isn't a finite number") }
