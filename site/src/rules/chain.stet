@@ -61,6 +61,12 @@ pub fn Chain.bend(edit self, hinge: Size, wanted: Degrees) {
   @hinges[hinge] = nearest(@pins, wanted)
 }
 
+// Returns none unless there's one angle for each hinge, and each is one of the pins.
+pub fn Chain.with_hinges(self, hinges: [Angle]) -> Chain? {
+  if hinges.size != @hinges.size or not hinges.all(hinge => @pins.has(hinge)) { return none }
+  Chain { ..self, hinges }
+}
+
 // Returns the place in `pins` of the pin that a hinge is on.
 pub fn Chain.pin_index(self, hinge: Size) -> Size {
   @pins.find(@hinges[hinge]) else panic("every hinge is on a pin")

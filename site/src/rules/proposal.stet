@@ -1,0 +1,69 @@
+// When a proposal may replace the current angles. The search is free to suggest anything, since
+// only this file decides.
+import ./chain { Angle }
+import ./coverage { Coverage }
+import ./plan { Plan }
+import ./rig { Frame, Rig }
+
+// The angles go with a hole for the hook, since the two together set where the chain points.
+pub data Proposal { hinges: List<Angle>, hole: Int }
+
+pub type Verdict = better | no_more_even | too_loud | does_not_fit
+
+pub fn Proposal.of(plan: Plan) -> Proposal {
+  Proposal { hinges: plan.rig.chain.hinges, hole: plan.rig.frame.hole }
+}
+
+// Returns the plan as it would be, or none if the rig doesn't have those hinges, pins or hole.
+pub fn Proposal.tried_on(self, plan: Plan) -> Plan? {
+  spec has_pins = @hinges.all(hinge => plan.rig.chain.pins.has(hinge))
+  spec has_hole = 1 <= @hole <= plan.rig.frame.holes
+  claim (result is not none)
+    == (has_pins and has_hole and @hinges.size == plan.rig.chain.hinges.size)
+  claim if result is some(tried) {
+    Proposal.of(tried) == self and differs_only_in_pinning(tried, plan)
+  }
+
+  if @hole < 1 or @hole > plan.rig.frame.holes { return none }
+  var tried = plan
+  tried.rig.chain = try plan.rig.chain.with_hinges(@hinges)
+  tried.rig.frame.hole = @hole
+  tried
+}
+
+spec fn differs_only_in_pinning(a: Plan, b: Plan) -> Bool {
+  Plan { ..a, rig: b.rig } == b
+    and Rig { ..a.rig, chain: b.rig.chain, frame: b.rig.frame } == b.rig
+    and Frame { ..a.rig.frame, hole: 1 } == Frame { ..b.rig.frame, hole: 1 }
+    and a.rig.chain.pins == b.rig.chain.pins
+    and a.rig.chain.cabinets == b.rig.chain.cabinets
+}
+
+// Both plans are estimated afresh, so a proposal that was made for an earlier plan gets no credit.
+pub fn Proposal.verdict(self, plan: Plan) -> Verdict {
+  proposed = Coverage.of(@tried_on(plan) else return :does_not_fit)
+  if proposed.fence > plan.fence_limit { return :too_loud }
+  if proposed.unevenness < Coverage.of(plan).unevenness { :better } else { :no_more_even }
+}
+
+pub fn adopt(edit plan: Plan, proposal: Proposal) -> Verdict {
+  // The plan changes only to one that's more even, and within the limit that it had before.
+  claim plan == old plan or is_improvement(plan, old plan)
+
+  // A proposal like that is always taken, just as it was offered, and any other changes nothing.
+  claim (result == :better)
+    == (proposal.tried_on(old plan) is some(tried) and is_improvement(tried, old plan))
+  claim if result == :better { proposal.tried_on(old plan) == plan } else { plan == old plan }
+
+  verdict = proposal.verdict(plan)
+  if verdict == :better {
+    plan = proposal.tried_on(plan) else panic("a better proposal fits")
+  }
+
+  verdict
+}
+
+spec fn is_improvement(after: Plan, before: Plan) -> Bool {
+  Coverage.of(after).unevenness < Coverage.of(before).unevenness
+    and Coverage.of(after).fence <= before.fence_limit
+}
