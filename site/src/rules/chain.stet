@@ -7,6 +7,8 @@ pub const max_pins = 32
 pub type Degrees = Decimal(2)
 pub type Angle = Degrees where 0 <= it <= 20, "Enter an angle from 0 to 20°."
 
+pub fn degrees(angle: F64) -> Degrees { Degrees.units((angle * 100.0).round().to_int_clamped()) }
+
 // A rig has up to three kinds of cabinet, whose sizes the technician enters.
 pub table Kind | letter: Str {
   a            | "A"
@@ -64,7 +66,7 @@ pub fn Chain.bend(edit self, hinge: Size, wanted: Degrees) {
 // Returns none unless there's one angle for each hinge, and each is one of the pins.
 pub fn Chain.with_hinges(self, hinges: [Angle]) -> Chain? {
   if hinges.size != @hinges.size or not hinges.all(hinge => @pins.has(hinge)) { return none }
-  Chain { ..self, hinges }
+  Chain { ..copy self, hinges }
 }
 
 // Returns the place in `pins` of the pin that a hinge is on.

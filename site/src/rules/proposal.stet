@@ -25,7 +25,7 @@ pub fn Proposal.tried_on(self, plan: Plan) -> Plan? {
   }
 
   if @hole < 1 or @hole > plan.rig.frame.holes { return none }
-  var tried = plan
+  var tried = copy plan
   tried.rig.chain = try plan.rig.chain.with_hinges(@hinges)
   tried.rig.frame.hole = @hole
   tried

@@ -1,0 +1,58 @@
+import ./examples { Example }
+import ./samples { plain_plan }
+
+fn searched(plan: Plan, may_move_hook: Bool = true) -> Proposal {
+  var search = Search(plan, may_move_hook)
+  while not search.is_done() { search.advance() }
+  search.proposal()
+}
+
+fn tried(proposal: Proposal, plan: Plan) -> Plan {
+  proposal.tried_on(plan) else panic("the proposal doesn't fit")
+}
+
+test "each example gets a better curve, which never straightens on the way down" {
+  set_time_limit(120s)
+  for example in Example.all {
+    proposal = searched(example.plan())
+    expect proposal.verdict(example.plan()) == :better
+    expect proposal.hinges == proposal.hinges.sorted()
+  }
+}
+
+test "no pinning of a short chain beats the one that's found" {
+  set_time_limit(120s)
+  plan = Plan { ..plain_plan([20, 20], hole: 7), fence_limit: each(100, 80) }
+  found = Trial(tried(searched(plan), plan))
+  expect not found.is_too_loud
+  for hole in 1..=7 {
+    for i, upper in plan.rig.chain.pins {
+      for lower in plan.rig.chain.pins[i..] {
+        expect not Trial(tried(Proposal { hinges: [upper, lower], hole }, plan)).beats(found)
+      }
+    }
+  }
+}
+
+// In hole 4 the chain hangs level, and covers this low field evenly with nothing but its spill.
+test "the search doesn't even things out by aiming over everyone's heads" {
+  var plan = plain_plan([0])
+  plan.rig.hook_height = 20
+  expect Hang.of(tried(searched(plan), plan).rig).tilt.to_degrees() < -10.0
+}
+
+test "the hook stays in its hole if it's told to" {
+  plan = plain_plan([2, 5, 10], hole: 7)
+  expect searched(plan).hole != 7
+  expect searched(plan, may_move_hook: false).hole == 7
+}
+
+test "a single cabinet has no hinges to search" {
+  expect searched(plain_plan([])).hinges.is_empty()
+}
+
+test "whatever the plan, each kind of trial fits its rig" (plan: Plan) {
+  var search = Search(plan, true)
+  expect Proposal.of(search.fresh_curve()).tried_on(plan) is not none
+  expect Proposal.of(search.nudged()).tried_on(plan) is not none
+}
