@@ -1,0 +1,22 @@
+// Helpers for the page tests.
+import json
+import test_tabs { BrowserTab, css, open_tab }
+import ./rules/plan { Plan }
+import ./rules/samples { plain_plan }
+
+pub fn open_plan(plan: Plan) -> BrowserTab {
+  tab = open_tab("/")
+  tab.store(:local, "plan", json.encode(plan))
+  tab
+}
+
+// The figures for this plan come from `python3 reference/model.py 6 1 2 5`.
+pub fn open_sample() -> BrowserTab { open_plan(plain_plan([1, 2, 5], hole: 6)) }
+
+pub fn figures(tab: BrowserTab) -> List<Text> { tab.texts(css(".figures .amount")) }
+
+// Reads a numeric attribute of a drawing, to the nearest whole number.
+pub fn drawn(tab: BrowserTab, selector: Str, name: Str) -> Int? {
+  text = try tab.attribute(css(selector), name)
+  (try text.to_float()).round().to_int()
+}
