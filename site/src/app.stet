@@ -1,5 +1,6 @@
 import ./views/field_view { FieldView }
 import ./views/figures { Figures }
+import ./views/level_chart { LevelChart }
 
 view Page() {
   <div class="app dark">
@@ -11,6 +12,7 @@ view Page() {
       <div class="results">
         <Figures/>
         <FieldView/>
+        <LevelChart/>
       </div>
     </main>
   </div>

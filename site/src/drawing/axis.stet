@@ -4,6 +4,13 @@ import ../rules/point { Point }
 // The values from `low` to `high` are drawn from `start` to `end`.
 pub data Axis { low: F64, high: F64, start: F64, end: F64 }
 
+// Returns the shortest axis that has all the values, and ends at multiples of `step`.
+pub fn Axis.around(values: [F64], step: F64, start: F64, end: F64) -> Axis {
+  var low = values[0], high = values[0]
+  for value in values { (low, high) = (min(low, value), max(high, value)) }
+  Axis { low: (low / step).floor() * step, high: (high / step).ceil() * step, start, end }
+}
+
 pub fn Axis.place(self, value: F64) -> F64 {
   @start + (@end - @start) * (value - @low) / (@high - @low)
 }

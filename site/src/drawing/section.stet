@@ -16,7 +16,7 @@ pub fn plot_for(plan: Plan, size: Point) -> Plot {
   fence = F64(plan.field.fence().distance)
   Plot {
     x: Axis { low: 0.0, high: fence * 1.1, start: 62.0, end: size.x - 12.0 },
-    y: Axis { low: low - room, high: high + 1.5 * room, start: size.y - 22.0, end: 0.0 },
+    y: Axis { low: low - room, high: high + 5.0 * room, start: size.y - 22.0, end: 0.0 },
   }
 }
 

@@ -1,5 +1,6 @@
 // The side view of the field.
 import ./scenery
+import ./sound_map
 import ./stage
 
 pub view FieldView() {
@@ -12,11 +13,18 @@ pub view FieldView() {
       role="img"
       aria-label="The field from the side"
     >
+      <sound_map.Contours/>
       <scenery.Crowd/>
       <scenery.Ground/>
       <scenery.Tower/>
       <scenery.Neighbors/>
       <scenery.Rulers/>
     </svg>
+    <footer>
+      <p class="hint">
+        "Heights are drawn at {(stage.plot.y.scale() / stage.plot.x.scale()).to_fixed(1)}× scale."
+      </p>
+      <sound_map.Key/>
+    </footer>
   </section>
 }

@@ -1,4 +1,4 @@
-// In the sample's drawing, x is 62 + 6.418 × the distance, and y is 298 − 22.92 × (the height +
+// In the sample's drawing, x is 62 + 6.418 × the distance, and y is 298 − 17.33 × (the height +
 // 1.2).
 import test_tabs { css }
 import ../pages { drawn, open_sample }
@@ -8,6 +8,6 @@ with test_tabs
 test "the ground is drawn through its marks, and the fence is measured at ear height" {
   tab = open_sample()
   ground = tab.attribute(css(".ground"), "points") else ""
-  expect ground.contains("126.2,270.5 254.5,270.5 382.9,178.8 703.8,224.6")
-  expect drawn(tab, ".fence circle", "cx") == 704 and drawn(tab, ".fence circle", "cy") == 186
+  expect ground.contains("126.2,277.2 254.5,277.2 382.9,207.9 703.8,242.6")
+  expect drawn(tab, ".fence circle", "cx") == 704 and drawn(tab, ".fence circle", "cy") == 213
 }

@@ -11,7 +11,9 @@ pub view Ground() {
 pub view Rulers() {
   for meters in stage.plot.y.ticks(40.0) {
     y = stage.plot.y.place(F64(meters))
-    if y > 10.0 { <text x="6" y={y + 4.0}>"{meters} m"</text> }
+    if y < 18.0 { continue }
+    <path class="gridline" d="M 0 {y} h 36"/>
+    <text x="6" y={y - 4.0}>"{meters} m"</text>
   }
   <Distances y={stage.size.y - 8.0}/>
 }

@@ -1,0 +1,8 @@
+svg { touch-action: pan-y; }
+polyline { fill: none; stroke: currentcolor; stroke-width: 2.5; stroke-linejoin: round; }
+polygon { fill: currentcolor; opacity: 0.1; }
+.current { color: var(--amber); }
+.current circle { fill: var(--good); }
+.current.over circle { fill: var(--bad); }
+.limit-line { stroke: var(--ink); stroke-dasharray: 4 4; opacity: 0.7; }
+.probe { stroke: var(--dim); }

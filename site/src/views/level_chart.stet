@@ -1,0 +1,80 @@
+// The level at ear height, from the barrier to the fence.
+import ./scenery
+import ./stage
+import ../desk
+import ../drawing/axis { Axis, Plot }
+import ../rules/coverage { Coverage }
+import ../rules/point { Point }
+
+const height = 170.0
+const foot = height - 24.0
+
+// The scale has room for every shade and every level, in steps of 6 dB so that it seldom moves.
+live levels = stage.shades.map(level => F64(level))
+  + desk.coverage.listeners.map(listener => listener.level)
+  + [F64(desk.coverage.fence) - 1.0, F64(desk.plan.fence_limit)]
+
+live plot = Plot { x: stage.plot.x, y: Axis.around(@levels, 6.0, foot, 8.0) }
+
+pub view LevelChart() {
+  var probe: F64? = none
+
+  fn aim_probe(event: PointerEvent) { @probe = @plot.x.value_at(stage.place_of(event).x).round() }
+
+  <section class="panel">
+    <header>
+      <h2>"Level at ear height"</h2>
+      <p class="hint" id="probe">
+        if @probe is some(distance) {
+          "{desk.sound.level_at(desk.plan.field.ear_at(distance)).to_fixed(1)} dB at {distance.to_fixed(0)} m"
+        } else {
+          "The flatter the line, the more even the sound."
+        }
+      </p>
+    </header>
+    <svg
+      id="levels"
+      class="drawing"
+      viewBox="0 0 {stage.size.x} {height}"
+      role="img"
+      aria-label="The level along the field"
+      on.pointerdown={aim_probe(event)}
+      on.pointermove={aim_probe(event)}
+      on.pointerleave={@probe = none}
+    >
+      <Grid/>
+      <Curve coverage={desk.coverage} class="current" class.over={desk.is_too_loud}/>
+      if @probe is some(distance) {
+        <path class="probe" d="M {@plot.x.place(distance)} 0 V {foot}"/>
+      }
+    </svg>
+  </section>
+}
+
+view Grid() {
+  live back = @plot.x.place(F64(desk.plan.field.back().distance))
+  live limit = @plot.y.place(F64(desk.plan.fence_limit))
+
+  for level in @plot.y.ticks(20.0) {
+    y = @plot.y.place(F64(level))
+    <path class="gridline" d="M {@plot.x.start} {y} H {@plot.x.end}"/>
+    <text x="6" y={y + 4.0}>"{level} dB"</text>
+  }
+  <scenery.Distances y={height - 8.0}/>
+  <line class="limit-line" x1={@back} x2={@plot.x.end} y1={@limit} y2={@limit}/>
+  <text x={min(@back + 6.0, @plot.x.end - 170.0)} y={max(@limit - 6.0, 12.0)}>
+    "Limit {desk.plan.fence_limit} dB"
+  </text>
+}
+
+view Curve(coverage: Coverage, ...g) {
+  live points = coverage.listeners.map(listener => Point(listener.distance, listener.level))
+  live base = [Point(@points[@points.size - 1].x, @plot.y.low), Point(@points[0].x, @plot.y.low)]
+  live fence = @plot.place(Point(F64(desk.plan.field.fence().distance), F64(coverage.fence)))
+
+  <g ...>
+    <polygon points={@plot.outline(@points + @base)}/>
+    <polyline points={@plot.outline(@points)}/>
+    <circle cx={@fence.x} cy={@fence.y} r="5"/>
+  </g>
+}

@@ -1,0 +1,20 @@
+// The sample's chart runs from 72 dB at y = 146 to 108 dB at y = 8.
+import test_tabs { css }
+import ../pages { drawn, open_sample }
+
+with test_tabs
+
+test "the line has the reference's levels, and the fence is drawn against its limit" {
+  tab = open_sample()
+  points = tab.attribute(css(".current polyline"), "points") else ""
+  expect points.starts_with("126.2,61.7 ") and points.ends_with(" 382.9,93.4")
+  expect points.contains(" 254.5,42.2 ")
+  expect drawn(tab, ".current circle", "cx") == 704 and drawn(tab, ".current circle", "cy") == 121
+  expect drawn(tab, ".limit-line", "y1") == 39
+}
+
+test "pointing at the chart reads off the level there" {
+  tab = open_sample()
+  tab.point_at(css("#levels"), 254.0, 80.0)
+  expect tab.texts(css("#probe")) == ["99.1 dB at 30 m"]
+}
