@@ -37,3 +37,7 @@
 .drawing { display: block; width: 100%; user-select: none; font-size: 12px; font-variant-numeric: tabular-nums; }
 :where(.drawing text) { fill: var(--dim); }
 .gridline { stroke: #ffffff14; }
+
+.kind-a { --kind: #f67b5c; }
+.kind-b { --kind: #b58cff; }
+.kind-c { --kind: #6fb4ff; }

@@ -1,3 +1,4 @@
+import ./views/chain_view { ChainView }
 import ./views/field_view { FieldView }
 import ./views/figures { Figures }
 import ./views/level_chart { LevelChart }
@@ -9,6 +10,7 @@ view Page() {
       <h1>"Hanging Speaker Curve"</h1>
     </header>
     <main>
+      <ChainView/>
       <div class="results">
         <Figures/>
         <FieldView/>

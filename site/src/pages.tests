@@ -20,3 +20,6 @@ pub fn drawn(tab: BrowserTab, selector: Str, name: Str) -> Int? {
   text = try tab.attribute(css(selector), name)
   (try text.to_float()).round().to_int()
 }
+
+// The angles on the close-up, from top to bottom.
+pub fn pinned(tab: BrowserTab) -> Text { tab.texts(css("#chain .tag text")).join(" ") }
