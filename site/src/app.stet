@@ -1,13 +1,16 @@
+import widgets/tooltips
 import ./views/chain_view { ChainView }
 import ./views/field_view { FieldView }
 import ./views/figures { Figures }
 import ./views/level_chart { LevelChart }
+import ./views/toolbar
 
 view Page() {
-  <div class="app dark">
+  <div class="app dark" on.keydown={toolbar.press(event)}>
     <header>
       <img src="/icon.svg" alt="" width="32" height="32"/>
       <h1>"Hanging Speaker Curve"</h1>
+      <toolbar.Toolbar/>
     </header>
     <main>
       <ChainView/>
@@ -17,5 +20,6 @@ view Page() {
         <LevelChart/>
       </div>
     </main>
+    <tooltips.Tooltips/>
   </div>
 }

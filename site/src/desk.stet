@@ -1,15 +1,79 @@
-// The plan that's being worked on, which is saved in the browser.
+// The plan that's being worked on, which is saved in the browser, and its history.
 import storage
+import extra/undo
 import ./rules/coverage { Coverage }
 import ./rules/examples { Example }
 import ./rules/hang { Hang }
+import ./rules/plan { Plan }
 import ./rules/sound { Sound }
 
-live store = storage.slot("plan", Example.festival.plan())
+// A drag shows a draft, which is saved as one step when its pointer is lifted.
+data Drag { pointer: Int, draft: Plan }
+
+live store = storage.slot("plan", Example.festival.plan(), on.outside_change: start_afresh())
+var history = undo.History<Plan>.new()
+var drag: Drag? = none
 
 pub live saved = @store.value
-pub live plan = @saved
+pub live plan = @drag?.draft else @saved
 pub live hang = Hang.of(@plan.rig)
 pub live sound = Sound.of(@plan.rig)
 pub live coverage = Coverage.of(@plan)
 pub live is_too_loud = @coverage.fence > @plan.fence_limit
+pub live can_undo = @history.can_undo()
+pub live can_redo = @history.can_redo()
+
+// Another tab has changed the plan, and neither Undo nor a drag should erase its work.
+fn start_afresh() {
+  @history.clear()
+  @drag = none
+}
+
+// Makes a change as one step that can be undone. It ends any drag.
+pub fn change(make_change: fn(edit Plan)) {
+  var next = copy @saved
+  @history.change(edit next, make_change)
+  save(next)
+}
+
+pub fn go_back() {
+  var next = copy @saved
+  @history.undo(edit next)
+  save(next)
+}
+
+pub fn go_forward() {
+  var next = copy @saved
+  @history.redo(edit next)
+  save(next)
+}
+
+fn save(next: Plan) {
+  @drag = none
+  if next != @saved { @store.set(next) }
+}
+
+// Returns false for any button but the main one, and for a second finger.
+pub fn begin_drag(event: PointerEvent) -> Bool {
+  if event.button != 0 or (@drag is not none and not is_dragging(event)) { return false }
+  @drag = Drag { pointer: event.id, draft: @saved }
+  true
+}
+
+pub fn is_dragging(event: PointerEvent) -> Bool { @drag?.pointer == event.id }
+
+// Each move starts again from the saved plan, so dragging back to the start changes nothing.
+pub fn drag_to(event: PointerEvent, make_change: fn(edit Plan)) {
+  if not is_dragging(event) { return }
+  var draft = copy @saved
+  make_change(edit draft)
+  if draft != @plan { @drag = Drag { pointer: event.id, draft } }
+}
+
+pub fn end_drag(event: PointerEvent) {
+  if not is_dragging(event) { return }
+  draft = copy @plan
+  change(plan => plan = draft)
+}
+
+pub fn cancel_drag() { @drag = none }

@@ -79,6 +79,15 @@ pub fn Chain.step(edit self, hinge: Size, steps: Int) {
   @bend(hinge, @pins[(@pin_index(hinge) + steps).clamp(0, @pins.size - 1)])
 }
 
+// Bends the whole chain. Curling moves the bottom hinge along by `steps` pins, and each one above
+// by fewer, which makes a J. Negative steps straighten every hinge alike.
+pub fn Chain.curl(edit self, steps: Int) {
+  count = @hinges.size
+  for i in 0..count {
+    @step(i, if steps > 0 { (steps * (i + 1) + count / 2) / count } else { steps })
+  }
+}
+
 // Adds a copy of the bottom cabinet and its hinge, unless the chain is full.
 pub fn Chain.add_cabinet(edit self) {
   if @cabinets.size == max_cabinets { return }

@@ -18,6 +18,14 @@ test "stepping stops at the first and the last pin" {
   expect chain.hinges == [0, 1, 5]
 }
 
+test "curling bends the bottom most, and straightening takes the same from each hinge" {
+  var chain = Chain.of([0, 1, 2, 3, 4], [:a, :a, :a, :a], [1, 1, 1])
+  chain.curl(3)
+  expect chain.hinges == [2, 3, 4]
+  chain.curl(-3)
+  expect chain.hinges == [0, 0, 1]
+}
+
 test "removing a pin moves only the hinges that were on it" {
   var chain = sample()
   chain.remove_pin(2)

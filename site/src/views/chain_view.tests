@@ -1,5 +1,5 @@
-import test_tabs { BrowserTab, css }
-import ../pages { drawn, open_plan, pinned }
+import test_tabs { BrowserTab, css, open_tab }
+import ../pages { drawn, figures, open_plan, open_sample, pinned }
 import ../rules/samples { plain_plan }
 
 with test_tabs
@@ -19,4 +19,69 @@ test "the chain is drawn at its true angles, with its weight below the hook" {
   expect pinned(tab) == "1° 2° 5°"
   expect lean(tab, "c") == "22"
   expect drawn(tab, ".hook", "cx") is some(x) and drawn(tab, ".plumb circle", "cx") == x
+}
+
+// Presses on a part and moves sideways, without letting go.
+fn pull(tab: BrowserTab, part: Str, pixels: F64) {
+  box = tab.bounding_box(part)
+  (x, y) = (box.x + box.width / 2.0, box.y + box.height / 2.0)
+  tab.point_at(css("html"), x, y)
+  tab.pointer_down()
+  for share in [0.5, 1.0] { tab.point_at(css("html"), x + pixels * share, y) }
+}
+
+// The new figures are from `python3 reference/model.py 6 1 2 10`.
+test "a pin on the plate goes in the hinge that's picked" {
+  tab = open_sample()
+  tab.focus("Hinge above cabinet 4")
+  expect tab.is_visible("Pin between cabinets 3 and 4")
+  tab.click(css(".plate button", text: "10°"))
+  expect pinned(tab) == "1° 2° 10°"
+  expect figures(tab) == ["±5.32 dB", "95.6 dB", "78.4 dB", "14.1° down"]
+  tab.reload()
+  expect pinned(tab) == "1° 2° 10°"
+}
+
+test "the arrow keys move a hinge, the tail and the hook" {
+  tab = open_sample()
+  tab.press_in("Hinge above cabinet 2", "left")
+  expect pinned(tab) == "2° 2° 5°"
+  tab.press_in("Tail", "right")
+  expect pinned(tab) == "1° 1° 2°"
+  tab.press_in("Hook", "right")
+  expect tab.is_visible("Hole 5")
+}
+
+test "a drag shows as it goes, and is one step to undo" {
+  tab = open_sample()
+  pull(tab, "Hinge above cabinet 3", -28.0)
+  expect pinned(tab) == "1° 10° 5°" and tab.is_disabled("Undo")
+  tab.pointer_up()
+  tab.press("ctrl+z")
+  expect pinned(tab) == "1° 2° 5°" and tab.is_disabled("Undo")
+  tab.click("Redo")
+  expect pinned(tab) == "1° 10° 5°"
+}
+
+test "dragging the tail curls the whole chain" {
+  tab = open_sample()
+  pull(tab, "Tail", -42.0)
+  tab.pointer_up()
+  expect pinned(tab) == "2° 10° 20°"
+}
+
+test "Escape drops a drag, even if the pointer goes on moving" {
+  tab = open_sample()
+  pull(tab, "Hinge above cabinet 3", -28.0)
+  tab.press("escape")
+  tab.point_at(css("html"), 5.0, 300.0)
+  tab.pointer_up()
+  expect pinned(tab) == "1° 2° 5°" and tab.is_disabled("Undo")
+}
+
+test "a change in another tab shows here, and can't be undone from here" {
+  tab = open_sample()
+  tab.press_in("Hook", "right")
+  open_tab("/").press_in("Hinge above cabinet 2", "right")
+  expect pinned(tab) == "0° 2° 5°" and tab.is_disabled("Undo")
 }
