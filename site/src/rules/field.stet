@@ -58,8 +58,7 @@ pub fn Field.name_of(self, index: Int) -> Text {
 pub fn Field.ground_at(self, distance: F64) -> F64 {
   next = @marks.find_where(mark => F64(mark.distance) >= distance) else return F64(@fence().height)
   if next == 0 { return F64(@barrier().height) }
-  (from, to) = (@marks[next - 1].point(), @marks[next].point())
-  from.y + (to.y - from.y) * (distance - from.x) / (to.x - from.x)
+  @marks[next - 1].point().height_toward(@marks[next].point(), distance)
 }
 
 pub fn Field.ear_at(self, distance: F64) -> Point {

@@ -9,6 +9,11 @@ pub fn Point.times(self, factor: F64) -> Point { Point(@x * factor, @y * factor)
 pub fn Point.length(self) -> F64 { (@x * @x + @y * @y).sqrt() }
 pub fn Point.halfway_to(self, other: Point) -> Point { @plus(other).times(0.5) }
 
+// The height at `x` of the straight line from here to `other`.
+pub fn Point.height_toward(self, other: Point, x: F64) -> F64 {
+  @y + (other.y - @y) * (x - @x) / (other.x - @x)
+}
+
 // Goes `ahead` in the direction `aim`, which is in radians above the horizon, and then `up` at a
 // right angle to that.
 pub fn Point.moved(self, aim: F64, ahead: F64 = 0.0, up: F64 = 0.0) -> Point {

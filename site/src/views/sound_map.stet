@@ -9,7 +9,7 @@ pub view Contours() {
   for i, level in stage.shades key i {
     <polygon class="contour shade-{i}" points={stage.plot.outline(@glow.contour(F64(level)))}/>
   }
-  <polygon
+  <polyline
     class="limit-contour"
     points={stage.plot.outline(@glow.contour(F64(desk.plan.fence_limit)))}
   />
