@@ -1,4 +1,6 @@
+import widgets/toasts
 import widgets/tooltips
+import ./settings/settings { Settings }
 import ./views/chain_view { ChainView }
 import ./views/field_view { FieldView }
 import ./views/figures { Figures }
@@ -19,7 +21,9 @@ view Page() {
         <FieldView/>
         <LevelChart/>
       </div>
+      <Settings/>
     </main>
+    <toasts.ToastList/>
     <tooltips.Tooltips/>
   </div>
 }

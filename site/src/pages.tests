@@ -23,3 +23,12 @@ pub fn drawn(tab: BrowserTab, selector: Str, name: Str) -> Int? {
 
 // The angles on the close-up, from top to bottom.
 pub fn pinned(tab: BrowserTab) -> Text { tab.texts(css("#chain .tag text")).join(" ") }
+
+pub fn enter(tab: BrowserTab, field: Str, text: Str) {
+  tab.type(field, text)
+  tab.press("tab")
+}
+
+pub fn saved(tab: BrowserTab) -> Plan {
+  json.try_decode<Plan>(tab.stored(:local, "plan") else "") else panic("no plan is saved")
+}

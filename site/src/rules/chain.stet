@@ -104,24 +104,24 @@ pub fn Chain.remove_cabinet(edit self) {
 
 pub fn Chain.set_kind(edit self, cabinet: Size, kind: Kind) { @cabinets[cabinet] = kind }
 
-pub fn Chain.add_pin(edit self, pin: Angle) {
-  claim if old @pins.size < max_pins { @pins.has(pin) }
-  claim every other: Angle { other == pin or @pins.has(other) == (old @pins).has(other) }
-  claim @hinges == old @hinges
-
-  if @pins.has(pin) or @pins.size == max_pins { return }
-  @pins.insert(@pins.find_where(other => other > pin) else @pins.size, pin)
-}
-
-// Hinges that were on the pin move to the nearest one that's left. The last pin can't be removed.
-pub fn Chain.remove_pin(edit self, pin: Angle) {
-  claim if old @pins.size > 1 { not @pins.has(pin) }
+// The pins may be in any order, with repeats. A hinge whose pin has gone moves to the nearest one.
+pub fn Chain.set_pins(edit self, entered: [Angle]) {
+  require 1 <= entered.size <= max_pins
+  claim every angle: Angle { @pins.has(angle) == entered.has(angle) }
   claim @cabinets == old @cabinets
-  claim every i, hinge in old @hinges { hinge == pin or @hinges[i] == hinge }
+  claim every i, hinge in old @hinges {
+    if entered.has(hinge) { @hinges[i] == hinge }
+  }
 
-  if @pins.size == 1 { return }
-  @pins.remove(@pins.find(pin) else return)
-  @hinges = @hinges.map(hinge => nearest(@pins, hinge))
+  var pins = List<Angle>()
+  for pin in entered {
+    if not pins.has(pin) {
+      pins.insert(pins.find_where(other => other > pin) else pins.size, pin)
+    }
+  }
+
+  @hinges = @hinges.map(hinge => nearest(pins, hinge))
+  @pins = pins
 }
 
 // Builds a chain from top to bottom, with each hinge as near to its angle as the pins allow.
@@ -129,7 +129,7 @@ pub fn Chain.of(pins: [Angle], cabinets: [Kind], hinges: [Angle]) -> Chain {
   require pins.size >= 1 and hinges.size + 1 == cabinets.size <= max_cabinets
 
   var chain = Chain(cabinets[0], pins[0])
-  for pin in pins { chain.add_pin(pin) }
+  chain.set_pins(pins)
   for i, angle in hinges {
     chain.add_cabinet()
     chain.set_kind(i + 1, cabinets[i + 1])

@@ -1,0 +1,90 @@
+// The pins, the hook and the frame.
+import widgets/combobox { MultiSelect, Option }
+import widgets/toasts
+import ./entry { Entry }
+import ../desk
+import ../rules/chain { Angle, Degrees, max_pins }
+import ../rules/rig { Rig }
+import ../words
+
+const common_pins: List<Angle> = [0, 0.25, 0.5, 1, 1.5, 2, 2.5, 3, 4, 5, 6, 7, 7.5, 8, 10, 12, 15]
+
+fn set(change: fn(edit Rig)) { desk.change(plan => change(edit plan.rig)) }
+
+pub view Rigging() {
+  live rig = desk.plan.rig
+
+  <h3>"Pin angles"</h3>
+  <Pins/>
+  <h3>"Hook"</h3>
+  <div class="entries">
+    <Entry
+      label="Hook height (m)"
+      amount={@rig.hook_height}
+      on.change={set(it => it.hook_height = value)}
+    />
+    <label>
+      "In hole"
+      <select value={@rig.frame.hole} on.change={set(it => it.frame.hook_at(value))}>
+        for hole in 1..=@rig.frame.holes { <option value="{hole}">"{hole}"</option> }
+      </select>
+    </label>
+  </div>
+  <h3>"Frame"</h3>
+  <div class="entries">
+    <Entry
+      label="Holes"
+      amount={@rig.frame.holes}
+      on.change={set(it => it.frame.set_holes(value))}
+    />
+    <Entry
+      label="Hole spacing (cm)"
+      amount={@rig.frame.spacing}
+      on.change={set(it => it.frame.spacing = value)}
+    />
+    <Entry
+      label="Frame weight (kg)"
+      amount={@rig.frame.weight}
+      on.change={set(it => it.frame.weight = value)}
+    />
+  </div>
+  <p class="hint">
+    "Hole 1 is over the top cabinet's front edge. A hole further back tips the chain down."
+  </p>
+}
+
+fn option_for(pin: Angle) -> Option { Option { value: words.pin(pin), label: words.pin(pin) } }
+
+fn angle_of(option: Option) -> Angle? {
+  Angle.of(try Degrees.read(option.value.replace("°", "").trim()))
+}
+
+// Returns what to tell the person, if anything.
+fn choose_pins(chosen: [Option]) -> Text? {
+  pins = chosen.filter_map(angle_of)
+  if pins.size < chosen.size { return "A pin is an angle from 0 to 20°, such as 2 or 0.25." }
+  if pins.is_empty() or pins.size > max_pins { return "Keep from 1 to {max_pins} pins." }
+
+  moved = desk.saved.rig.chain.hinges.count(hinge => not pins.has(hinge))
+  set(it => it.chain.set_pins(pins))
+  if moved == 0 { return none }
+  "{moved.with_noun("hinge", "hinges")} moved to the nearest pin that's left."
+}
+
+view Pins() {
+  var typed = ""
+  live offered = common_pins.map(option_for).filter(option => option.label.starts_with(@typed))
+
+  <MultiSelect
+    aria-label="Pin angles"
+    placeholder="Add…"
+    chosen={desk.plan.rig.chain.pins.map(option_for)}
+    options={@offered}
+    allows_custom={true}
+    on.search={@typed = value}
+    on.change={if choose_pins(value) is some(news) { toasts.show(news, kind: :warning) }}
+  />
+  <p class="hint">
+    "Every hinge uses one of these. To add one, type it as in 1.5, and press Enter."
+  </p>
+}

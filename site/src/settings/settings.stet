@@ -1,0 +1,31 @@
+// The panel in which the numbers are entered.
+import widgets/tabs
+import ./cabinets { Cabinets }
+import ./rigging { Rigging }
+
+table Topic | label: Str {
+  cabinets  | "Cabinets"
+  rigging   | "Rigging"
+}
+
+pub view Settings() {
+  var topic = Topic.cabinets
+
+  <section class="panel settings">
+    <tabs.Tabs
+      id="settings"
+      aria-label="Settings"
+      items={Topic.all}
+      selected={@topic}
+      on.select={@topic = value}
+    >
+      view label(tab) { {tab.label} }
+    </tabs.Tabs>
+    <tabs.Panel id="settings">
+      match @topic {
+        :cabinets => <Cabinets/>
+        :rigging => <Rigging/>
+      }
+    </tabs.Panel>
+  </section>
+}

@@ -1,0 +1,79 @@
+import test_tabs { css }
+import ../pages { enter, figures, open_sample, pinned, saved }
+import ../rules/rig { Frame, Model }
+
+with test_tabs
+
+// The figures are from `python3 reference/model.py 4`.
+test "the chain can be cut down to one cabinet, and built up again" {
+  tab = open_sample()
+  tab.focus("Hinge above cabinet 4")
+  for _ in 0..3 { tab.click("Remove the bottom cabinet") }
+  expect tab.is_visible("1 cabinet") and tab.is_disabled("Remove the bottom cabinet")
+  for _ in 0..2 { tab.press_in("Hook", "right") }
+  expect figures(tab) == ["±1.13 dB", "86.2 dB", "78.2 dB", "level"]
+  tab.click("Add a cabinet")
+  expect pinned(tab) == "0°" and tab.is_visible("Pin between cabinets 1 and 2")
+}
+
+test "each entry goes to its own part of the type that's shown" {
+  tab = open_sample()
+  tab.click("Type B")
+  enter(tab, "Name", "Wide")
+  enter(tab, "Spread (°)", "15")
+  enter(tab, "Height (cm)", "30")
+  enter(tab, "Depth (cm)", "45")
+  enter(tab, "Weight (kg)", "22.5")
+  enter(tab, "Level at 1 m (dB)", "111")
+  expect saved(tab).rig.models[1]
+    == Model { name: "Wide", height: 30, depth: 45, weight: 22.5, spread: 15, level: 111 }
+  expect tab.is_visible("250.0 kg on hole 6")
+  tab.type("Type of cabinet 4", "b")
+  expect tab.is_visible("222.5 kg on hole 6")
+}
+
+test "a size that makes no sense is turned down, with a reason" {
+  tab = open_sample()
+  enter(tab, "Height (cm)", "0")
+  expect tab.value("Height (cm)") == "40.0" and tab.is_disabled("Undo")
+  expect tab.screen().contains("Enter a size from 10 to 300 cm.")
+  enter(tab, "Height (cm)", "tall")
+  expect tab.is_visible("Height (cm): Write a number like 40.0.")
+  enter(tab, "Height (cm)", " 35,5")
+  expect tab.value("Height (cm)") == "35.5"
+}
+
+test "the hook and the frame take their entries, and a shorter frame brings the hook in" {
+  tab = open_sample()
+  tab.click("Rigging")
+  tab.type("In hole", "7")
+  expect tab.is_visible("Hole 7")
+  enter(tab, "Hook height (m)", "8")
+  enter(tab, "Holes", "5")
+  enter(tab, "Hole spacing (cm)", "2.5")
+  enter(tab, "Frame weight (kg)", "30")
+  expect saved(tab).rig.frame == Frame { weight: 30, spacing: 2.5, holes: 5, hole: 5 }
+  expect saved(tab).rig.hook_height == 8
+}
+
+test "a pin is added once, in order, and only if it's an angle" {
+  tab = open_sample()
+  tab.click("Rigging")
+  for typed in ["3.25", "5.0", "wide", "21", "-1", "7"] {
+    tab.type("Pin angles", typed)
+    tab.press("enter")
+  }
+
+  expect tab.texts(css(".plate button")).join(" ") == "0° 1° 2° 3.25° 5° 7° 10° 20°"
+  expect tab.screen().contains("A pin is an angle from 0 to 20°")
+}
+
+test "removing a pin that's in use moves its hinges, and the last pin stays" {
+  tab = open_sample()
+  tab.click("Rigging")
+  tab.click("Remove: 5°")
+  expect pinned(tab) == "1° 2° 2°"
+  expect tab.is_visible("1 hinge moved to the nearest pin that's left.")
+  for pin in [0, 1, 2, 20, 10] { tab.click("Remove: {pin}°") }
+  expect pinned(tab) == "10° 10° 10°" and tab.is_visible("Keep from 1 to 32 pins.")
+}
