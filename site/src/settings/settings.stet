@@ -2,10 +2,12 @@
 import widgets/tabs
 import ./cabinets { Cabinets }
 import ./rigging { Rigging }
+import ./venue { Venue }
 
 table Topic | label: Str {
   cabinets  | "Cabinets"
   rigging   | "Rigging"
+  venue     | "Field"
 }
 
 pub view Settings() {
@@ -25,6 +27,7 @@ pub view Settings() {
       match @topic {
         :cabinets => <Cabinets/>
         :rigging => <Rigging/>
+        :venue => <Venue/>
       }
     </tabs.Panel>
   </section>

@@ -1,5 +1,6 @@
 import test_tabs { css }
 import ../pages { enter, figures, open_sample, pinned, saved }
+import ../rules/field { Mark }
 import ../rules/rig { Frame, Model }
 
 with test_tabs
@@ -76,4 +77,31 @@ test "removing a pin that's in use moves its hinges, and the last pin stays" {
   expect tab.is_visible("1 hinge moved to the nearest pin that's left.")
   for pin in [0, 1, 2, 20, 10] { tab.click("Remove: {pin}°") }
   expect pinned(tab) == "10° 10° 10°" and tab.is_visible("Keep from 1 to 32 pins.")
+}
+
+test "the gain moves every level, and leaves the evenness alone" {
+  tab = open_sample()
+  tab.click("Field")
+  enter(tab, "Gain (dB)", "-3")
+  enter(tab, "Fence limit (dB)", "75")
+  expect figures(tab) == ["±5.25 dB", "92.6 dB", "75.6 dB", "14.2° down"]
+  expect tab.is_visible("0.6 dB over the limit")
+}
+
+test "the ground can be typed in, a point at a time" {
+  tab = open_sample()
+  tab.click("Field")
+  tab.click("Add a point")
+  enter(tab, "Point 1 height", "-1.5")
+  tab.click("Remove Point 2")
+  enter(tab, "Back distance", "120")
+  expect saved(tab).field.marks == [Mark(10, 0), Mark(20, -1.5), Mark(99.9, 4), Mark(100, 2)]
+  expect tab.is_visible("Back stopped short of its neighbor. Move that one first.")
+}
+
+test "the fence is still listed when the field has all the points that it can" {
+  tab = open_sample()
+  tab.click("Field")
+  for _ in 0..20 { tab.click("Add a point") }
+  expect tab.is_disabled("Add a point") and tab.value("Fence distance") == "100.0"
 }
