@@ -5,6 +5,7 @@ import ./views/chain_view { ChainView }
 import ./views/field_view { FieldView }
 import ./views/figures { Figures }
 import ./views/level_chart { LevelChart }
+import ./views/proposal_bar { ProposalBar }
 import ./views/toolbar
 
 view Page() {
@@ -18,6 +19,7 @@ view Page() {
       <ChainView/>
       <div class="results">
         <Figures/>
+        <ProposalBar/>
         <FieldView/>
         <LevelChart/>
       </div>

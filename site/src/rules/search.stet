@@ -61,6 +61,7 @@ pub fn Search.is_done(self) -> Bool { @trials >= trial_count }
 pub fn Search.proposal(self) -> Proposal { Proposal.of(@best.plan) }
 
 pub fn Search.advance(edit self) {
+  if @is_done() { return }
   trial = Trial(if @trials < fresh_trials { @fresh_curve() } else { @nudged() })
   temperature = first_temperature * (1.0 - F64(@trials) / F64(trial_count)).powi(2)
   @trials += 1

@@ -15,3 +15,5 @@
 .plumb line { stroke: #ffffff70; stroke-dasharray: 2 4; }
 .plumb circle { fill: var(--night); stroke: var(--ink); }
 .plumb path { fill: var(--ink); }
+
+.ghost-chain { fill: #5fe0f012; stroke: var(--cyan); opacity: 0.7; pointer-events: none; }

@@ -1,7 +1,8 @@
 // The parts of the chain's close-up.
 import ../desk
 import ../drawing/close_up
-import ../rules/hang { Cabinet }
+import ../rules/hang { Cabinet, Hang }
+import ../rules/rig { Rig }
 import ../words
 
 // This goes by the saved plan, so the scale holds still under a drag.
@@ -62,5 +63,14 @@ pub view PlumbLine() {
     <line x1={@hook.x} y1={@hook.y} x2={@weight.x} y2={@weight.y}/>
     <circle cx={@weight.x} cy={@weight.y} r="6"/>
     <path d="M {@weight.x} {@weight.y} h 6 a 6 6 0 0 0 -6 -6 v 12 a 6 6 0 0 1 -6 -6 z"/>
+  </g>
+}
+
+// The outline of a chain that's only proposed.
+pub view Ghost(rig: Rig) {
+  <g class="ghost-chain">
+    for i, cabinet in Hang.of(rig).cabinets key i {
+      <polygon points={@plot.outline(close_up.outline(cabinet, rig))}/>
+    }
   </g>
 }

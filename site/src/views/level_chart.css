@@ -6,3 +6,6 @@ polygon { fill: currentcolor; opacity: 0.1; }
 .current.over circle { fill: var(--bad); }
 .limit-line { stroke: var(--ink); stroke-dasharray: 4 4; opacity: 0.7; }
 .probe { stroke: var(--dim); }
+.proposed { color: var(--cyan); fill: var(--cyan); }
+.proposed polygon { display: none; }
+.legend { display: flex; gap: 12px; margin-left: auto; }

@@ -1,6 +1,7 @@
 // The level at ear height, from the barrier to the fence.
 import ./scenery
 import ./stage
+import ../adviser
 import ../desk
 import ../drawing/axis { Axis, Plot }
 import ../rules/coverage { Coverage }
@@ -11,10 +12,16 @@ const foot = height - 24.0
 
 // The scale has room for every shade and every level, in steps of 6 dB so that it seldom moves.
 live levels = stage.shades.map(level => F64(level))
-  + desk.coverage.listeners.map(listener => listener.level)
-  + [F64(desk.coverage.fence) - 1.0, F64(desk.plan.fence_limit)]
+  + [F64(desk.plan.fence_limit)]
+  + levels_in(desk.coverage)
+  + levels_in(adviser.coverage else desk.coverage)
 
 live plot = Plot { x: stage.plot.x, y: Axis.around(@levels, 6.0, foot, 8.0) }
+
+// The fence is given a decibel of room, so that its dot stays clear of the distances below.
+fn levels_in(coverage: Coverage) -> List<F64> {
+  coverage.listeners.map(listener => listener.level) + [F64(coverage.fence) - 1.0]
+}
 
 pub view LevelChart() {
   var probe: F64? = none
@@ -31,6 +38,11 @@ pub view LevelChart() {
           "The flatter the line, the more even the sound."
         }
       </p>
+      if adviser.coverage is not none {
+        <p class="hint legend">
+          <b class="current">"— Yours"</b><b class="proposed">"— Proposed"</b>
+        </p>
+      }
     </header>
     <svg
       id="levels"
@@ -44,6 +56,7 @@ pub view LevelChart() {
     >
       <Grid/>
       <Curve coverage={desk.coverage} class="current" class.over={desk.is_too_loud}/>
+      if adviser.coverage is some(proposed) { <Curve coverage={proposed} class="proposed"/> }
       if @probe is some(distance) {
         <path class="probe" d="M {@plot.x.place(distance)} 0 V {foot}"/>
       }

@@ -1,0 +1,47 @@
+// Runs the search, and shows its proposal for as long as the plan is the one that it was made for.
+import ./desk
+import ./rules/coverage { Coverage }
+import ./rules/plan { Plan }
+import ./rules/proposal { Proposal, adopt }
+import ./rules/search { Search }
+
+// A trial's work grows with the chain, so a longer chain gets fewer trials in each frame.
+const cabinets_per_frame = 240
+
+data Offer { made_for: Plan, proposal: Proposal }
+
+var offer: Offer? = none
+pub var trials = 0
+
+pub live proposal = if @offer?.made_for == desk.plan { @offer?.proposal } else { none }
+pub live preview = @proposal?.tried_on(desk.plan)
+pub live coverage = @preview.map(plan => Coverage.of(plan))
+
+pub action propose(may_move_hook: Bool) {
+  restart if running
+
+  made_for = copy desk.plan
+  var search = Search(made_for, may_move_hook)
+  while not search.is_done() {
+    for _ in 0..cabinets_per_frame / made_for.rig.chain.cabinets.size { search.advance() }
+    @trials = search.trials
+    @offer = Offer { made_for, proposal: search.proposal() }
+    _ = await Window.next_frame()
+    if desk.plan != made_for {
+      @offer = none
+      return
+    }
+  }
+}
+
+pub fn dismiss() {
+  propose.stop()
+  @offer = none
+}
+
+// This is the only way from a proposal into the plan.
+pub fn accept() {
+  offered = copy (@proposal else return)
+  desk.change(plan => _ = adopt(edit plan, offered))
+  dismiss()
+}

@@ -1,0 +1,87 @@
+// Asks for a proposal, and says what came of it.
+import icons { Icon }
+import ../adviser
+import ../desk
+import ../rules/coverage { Coverage }
+import ../rules/proposal { Proposal }
+import ../rules/rig { Gain }
+import ../rules/search { trial_count }
+import ../words
+
+var may_move_hook = true
+
+pub view ProposalBar() {
+  <section
+    class="panel bar"
+    class.has-offer={adviser.proposal is not none}
+    aria-label="Proposal"
+    aria-live="polite"
+    tabindex="-1"
+  >
+    if adviser.propose.running {
+      <p>
+        "Trying curves…"
+        <progress aria-hidden="true" max={trial_count} value={adviser.trials}></progress>
+      </p>
+      <button on.click={adviser.dismiss()}>"Stop"</button>
+    } else if adviser.proposal is some(proposal) and adviser.coverage is some(coverage) {
+      <Outcome proposal={proposal} coverage={coverage}/>
+      <button class="ghost" on.click={adviser.dismiss()}>"Keep mine"</button>
+    } else {
+      <p>"Look for a more even curve that keeps the fence limit."</p>
+      <label class="hint">
+        <input type="checkbox" checked={edit @may_move_hook}/>"May move the hook"
+      </label>
+      <button class="primary" on.click={adviser.propose(@may_move_hook)}>
+        <Icon name={icons.sparkles}/>
+        "Propose angles"
+      </button>
+    }
+  </section>
+}
+
+view Outcome(proposal: Proposal, coverage: Coverage) {
+  match proposal.verdict(desk.plan) {
+    :better => {
+      angles = proposal.hinges.map(hinge => words.pin(hinge)).join(" ")
+      <p>
+        <b>"More even: ±{coverage.unevenness} dB, with {coverage.fence} dB at the fence."</b>
+        <small>
+          "{angles} on hole {proposal.hole}, averaging {coverage.average.to_fixed(1)} dB"
+        </small>
+      </p>
+      <button class="primary" on.click={adviser.accept()}>"Use these angles"</button>
+    }
+    :too_loud => {
+      <p>
+        <b>"No curve was found that keeps the fence limit."</b>
+        <small>"This one leaves {coverage.fence} dB there, so your angles stay."</small>
+      </p>
+      <TurnDown/>
+    }
+    :no_more_even | :does_not_fit => {
+      <p>
+        <b>"Nothing more even was found within the fence limit."</b>
+        <small>"The search ended at ±{coverage.unevenness} dB, so your angles stay."</small>
+      </p>
+      <TurnDown/>
+    }
+  }
+}
+
+// If the current angles are too loud at the fence, this offers the cut in gain that would mend
+// that.
+view TurnDown() {
+  live excess = desk.coverage.fence - desk.plan.fence_limit
+
+  fn retry_at(gain: Gain) {
+    desk.change(plan => plan.rig.gain = gain)
+    adviser.propose(@may_move_hook)
+  }
+
+  if not desk.is_too_loud { return }
+
+  quieter = Gain.of(desk.plan.rig.gain - @excess) else return
+
+  <button on.click={retry_at(quieter)}>"Turn down {@excess} dB and retry"</button>
+}

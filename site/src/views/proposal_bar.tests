@@ -1,0 +1,84 @@
+// The figures for each pinning here were checked with reference/model.py.
+import test_tabs { BrowserTab, becomes_true, css, open_tab, wait }
+import ../pages { drawn, enter, figures, open_plan, open_sample, pinned }
+import ../rules/plan { Plan }
+import ../rules/rig { Loudness }
+import ../rules/samples { plain_plan }
+
+with test_tabs
+
+fn open_with_limit(fence_limit: Loudness) -> BrowserTab {
+  open_plan(Plan { ..plain_plan([1, 2, 5], hole: 6), fence_limit })
+}
+
+fn search(tab: BrowserTab, button: Str = "Propose angles") {
+  tab.click(button)
+  expect becomes_true(10s, () => tab.is_visible("Keep mine"))
+}
+
+fn said(tab: BrowserTab) -> List<Text> { tab.texts(css(".bar b, .bar small")) }
+
+test "a proposal is only previewed until it's used, and can then be undone" {
+  tab = open_sample()
+  search(tab)
+  expect said(tab)
+    == ["More even: ±0.55 dB, with 87.6 dB at the fence.", "0° 0° 20° on hole 4, averaging 93.2 dB"]
+  expect pinned(tab) == "1° 2° 5°"
+  expect drawn(tab, ".proposed circle", "cy") == 86 and tab.count(css(".ghost-chain polygon")) == 4
+
+  tab.click("Use these angles")
+  expect pinned(tab) == "0° 0° 20°"
+  expect figures(tab) == ["±0.55 dB", "93.2 dB", "87.6 dB", "0.8° up"]
+  tab.click("Undo")
+  expect pinned(tab) == "1° 2° 5°" and tab.is_visible("Hole 6")
+}
+
+test "a tighter fence limit costs some evenness, and asking again finds nothing more" {
+  tab = open_with_limit(80)
+  search(tab)
+  expect said(tab)[0] == "More even: ±4.37 dB, with 78.9 dB at the fence."
+  tab.click("Use these angles")
+  search(tab)
+  expect said(tab)[0] == "Nothing more even was found within the fence limit."
+  expect tab.texts(css(".bar button")) == ["Keep mine"]
+}
+
+test "the hook stays put if it may not move" {
+  tab = open_sample()
+  tab.click("May move the hook")
+  search(tab)
+  expect said(tab)[1].starts_with("20° 20° 20° on hole 6")
+}
+
+test "a quieter but less even curve can't be used" {
+  tab = open_with_limit(75)
+  search(tab)
+  expect said(tab)[1] == "The search ended at ±6.65 dB, so your angles stay."
+  expect tab.texts(css(".bar button")) == ["Turn down 3.6 dB and retry", "Keep mine"]
+}
+
+test "if no curve keeps the fence limit, turning down does" {
+  tab = open_with_limit(50)
+  search(tab)
+  expect said(tab)[0] == "No curve was found that keeps the fence limit."
+  expect not tab.is_visible("Use these angles")
+  search(tab, button: "Turn down 28.6 dB and retry")
+  expect tab.is_visible("Just within the limit") and pinned(tab) == "1° 2° 5°"
+}
+
+test "a proposal is withdrawn when the plan changes, even in another tab" {
+  tab = open_sample()
+  search(tab)
+  other = open_tab("/")
+  other.click("Field")
+  enter(other, "Fence limit (dB)", "80")
+  expect tab.texts(css(".bar button")) == ["Propose angles"] and tab.count(css(".proposed")) == 0
+}
+
+test "a search ends without a proposal if it's stopped, or if the chain changes" {
+  tab = open_sample()
+  tab.click("Propose angles")
+  tab.click(each("Stop", "Add a cabinet"))
+  wait(5s)
+  expect tab.texts(css(".bar button")) == ["Propose angles"]
+}
