@@ -14,3 +14,8 @@ main { display: grid; grid-template-columns: minmax(0, 3fr) minmax(0, 8fr) 284px
   main { grid-template-columns: minmax(0, 1fr); }
   .results { order: -1; }
 }
+
+@media print {
+  .app { min-height: 0; padding: 0; background: none; }
+  header, main { display: none; }
+}

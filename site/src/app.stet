@@ -2,29 +2,35 @@ import widgets/toasts
 import widgets/tooltips
 import ./settings/settings { Settings }
 import ./views/chain_view { ChainView }
+import ./views/clearance { ClearanceWarning }
 import ./views/field_view { FieldView }
 import ./views/figures { Figures }
 import ./views/level_chart { LevelChart }
 import ./views/proposal_bar { ProposalBar }
+import ./views/sheet_view { SheetDialog, SheetOnPaper }
 import ./views/toolbar
 
 view Page() {
+  var is_sheet_open = false
+
   <div class="app dark" on.keydown={toolbar.press(event)}>
     <header>
       <img src="/icon.svg" alt="" width="32" height="32"/>
       <h1>"Hanging Speaker Curve"</h1>
-      <toolbar.Toolbar/>
+      <toolbar.Toolbar on.open_sheet={@is_sheet_open = true}/>
     </header>
     <main>
       <ChainView/>
       <div class="results">
         <Figures/>
+        <ClearanceWarning/>
         <ProposalBar/>
         <FieldView/>
         <LevelChart/>
       </div>
       <Settings/>
     </main>
+    if @is_sheet_open { <SheetDialog on.close={@is_sheet_open = false}/> } else { <SheetOnPaper/> }
     <toasts.ToastList/>
     <tooltips.Tooltips/>
   </div>

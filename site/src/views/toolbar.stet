@@ -21,7 +21,7 @@ pub fn press(event: KeyEvent) {
   }
 }
 
-pub view Toolbar() {
+pub view Toolbar(on.open_sheet) {
   <div class="row">
     <button
       class="ghost icon"
@@ -41,5 +41,6 @@ pub view Toolbar() {
     >
       <Icon name={icons.redo_2}/>
     </button>
+    <button on.click={on.open_sheet()}><Icon name={icons.clipboard_list}/>"Pinning sheet"</button>
   </div>
 }

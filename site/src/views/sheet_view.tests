@@ -1,0 +1,64 @@
+import test_tabs { BrowserTab, css }
+import ../pages { open_plan, open_sample }
+import ../rules/chain { Angle }
+import ../rules/plan { Plan }
+import ../rules/samples { plain_plan }
+
+with test_tabs
+
+fn column(tab: BrowserTab, number: Int) -> List<Text> {
+  tab.texts(css("dialog tbody td:nth-child({number})"))
+}
+
+test "the sheet has the reference's figures, from top to bottom" {
+  var plan = plain_plan([1, 2, 5], hole: 6)
+  plan.rig.models[2].name = "Fill"
+  plan.rig.chain.set_kind(3, :c)
+  tab = open_plan(plan)
+  tab.click("Pinning sheet")
+  expect column(tab, 1) == ["1", "2", "3", "4"]
+  expect column(tab, 2) == ["A · Box", "A · Box", "A · Box", "C · Fill"]
+  expect column(tab, 3) == ["frame", "1°", "2°", "5°"]
+  expect column(tab, 4) == ["14.2° down", "15.2° down", "17.2° down", "22.2° down"]
+  expect column(tab, 5) == ["9.57 m", "9.18 m", "8.80 m", "8.42 m"]
+  facts = tab.texts(css(".facts dd"))
+  expect facts[..5] == ["6 from the front", "10.0 m", "14.2° down", "250.0 kg", "8.23 m"]
+  expect facts[5..] == ["95.6 ±5.25 dB", "78.6 dB", "100.0 dB"]
+  expect tab.texts(css("dialog .tag text")) == ["1°", "2°", "5°"]
+  expect tab.count(css(".alert")) == 0
+}
+
+test "the longest chain is listed whole, and its rows can't be sorted" {
+  straight: [Angle; 23] = [0; 23]
+  tab = open_plan(plain_plan(straight))
+  tab.click("Pinning sheet")
+  expect column(tab, 1) == List.filled_by(24, i => "{i + 1}")
+  expect tab.count(css("dialog thead button")) == 0
+}
+
+test "the sheet follows a change, and is all that's printed, open or not" {
+  tab = open_sample()
+  tab.click("Pinning sheet")
+  tab.click("Close")
+  tab.press_in("Hinge above cabinet 4", "left")
+  if each(true, false) { tab.click("Pinning sheet") }
+  expect tab.is_visible("The field")
+  tab.set_printing(true)
+  expect tab.texts(css(".pinning-sheet td:nth-child(3)")) == ["frame", "1°", "2°", "10°"]
+  expect not tab.is_visible("The field")
+}
+
+// Five cabinets and the frame hang 2.12 m below the hook.
+test "a chain that's too loud or too low is flagged" {
+  var plan = Plan { ..plain_plan([0, 0, 0, 0]), fence_limit: 50 }
+  plan.rig.hook_height = 4
+  tab = open_plan(plan)
+  tab.click("Pinning sheet")
+  expect tab.texts(css("dialog .alert")) == [
+    "This hang is over the fence limit.",
+    "The chain hangs only 1.9 m above the ground. Raise the hook, or take off a cabinet.",
+  ]
+
+  plan.rig.hook_height = 2
+  expect open_plan(plan).has_text(css("main .alert"), "The chain reaches the ground.")
+}
