@@ -6,6 +6,7 @@ import ./views/clearance { ClearanceWarning }
 import ./views/field_view { FieldView }
 import ./views/figures { Figures }
 import ./views/level_chart { LevelChart }
+import ./views/plan_menu { PlanMenu }
 import ./views/proposal_bar { ProposalBar }
 import ./views/sheet_view { SheetDialog, SheetOnPaper }
 import ./views/toolbar
@@ -17,6 +18,7 @@ view Page() {
     <header>
       <img src="/icon.svg" alt="" width="32" height="32"/>
       <h1>"Hanging Speaker Curve"</h1>
+      <PlanMenu/>
       <toolbar.Toolbar on.open_sheet={@is_sheet_open = true}/>
     </header>
     <main>

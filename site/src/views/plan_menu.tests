@@ -1,0 +1,38 @@
+import json
+import test_tabs
+import ../pages { enter, figures, open_sample, pinned, saved }
+
+with test_tabs
+
+test "a plan that's saved to a file opens as it was" {
+  tab = open_sample()
+  enter(tab, "Name of this hang", "Main left")
+  before = saved(tab)
+  tab.click("Plans")
+  tab.click("Save to a file")
+  tab.click("Plans")
+  tab.click("Example: Town square")
+  expect tab.is_visible("8 cabinets")
+
+  file = tab.downloads()[0]
+  tab.add_file(file.name, "application/json", file.body)
+  tab.type("Plan file", "Main left.json")
+  expect saved(tab) == before and figures(tab)[0] == "±5.25 dB"
+}
+
+test "opening an example by mistake can be undone" {
+  tab = open_sample()
+  tab.click("Plans")
+  tab.click("Example: Hillside amphitheater")
+  tab.click("Undo")
+  expect pinned(tab) == "1° 2° 5°"
+}
+
+test "a file with a hinge that's off its pins isn't opened" {
+  tab = open_sample()
+  edited = json.encode(saved(tab)).replace(`"hinges":[1`, `"hinges":[3`)
+  tab.add_file("edited.json", "application/json", edited.bytes)
+  tab.type("Plan file", "edited.json")
+  expect tab.is_visible("That file isn't a valid plan, so nothing has changed.")
+  expect pinned(tab) == "1° 2° 5°"
+}
