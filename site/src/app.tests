@@ -1,5 +1,5 @@
 import test_tabs { css }
-import ./pages { figures, open_plan, open_sample }
+import ./pages { figures, open_plan, open_sample, pinned }
 import ./rules/plan { Plan }
 import ./rules/samples { plain_plan }
 
@@ -18,4 +18,43 @@ test "the fence is over its limit only once it's above it" {
   expect within.is_visible("Just within the limit") and within.count(css(".fence.over")) == 0
   over = open_plan(Plan { ..plan, fence_limit: 78.5 })
   expect over.is_visible("0.1 dB over the limit") and over.count(css(".fence.over")) == 1
+}
+
+test "any plan can be drawn" (plan: Plan) {
+  set_time_limit(5m)
+  tab = open_plan(plan)
+  expect tab.count(css("#chain .cabinet")) == plan.rig.chain.cabinets.size
+  expect tab.count(css(".mark")) == plan.field.marks.size
+  expect tab.count(css(".contour")) == 9 and tab.count(css("#levels polyline")) == 1
+}
+
+test "the page survives clicks and typing at random" {
+  set_time_limit(2m)
+  tab = open_sample()
+  tab.run_random_steps(150)
+  tab.reload()
+  expect figures(tab).size == 4
+}
+
+test "a damaged save gives way to the first example" {
+  tab = open_sample()
+  tab.store(:local, "plan", "\{\"title\":")
+  tab.reload()
+  expect tab.value("Name of this hang") == "Festival field"
+}
+
+test "the chain still bends when the browser has no room to save it" {
+  tab = open_sample()
+  tab.set_storage_full(true)
+  for _ in 0..2 { tab.press_in("Hinge above cabinet 4", "left") }
+  expect pinned(tab) == "1° 2° 20°"
+}
+
+test "the page fits a phone" {
+  tab = open_sample()
+  tab.resize(360, 740)
+  for topic in ["Rigging", "Field", "Cabinets"] {
+    tab.click(topic)
+    expect not tab.overflows_horizontally(css("html"))
+  }
 }
