@@ -12,7 +12,8 @@ main { display: grid; grid-template-columns: minmax(0, 3fr) minmax(0, 8fr) 284px
 
 @media (width < 860px) {
   main { grid-template-columns: minmax(0, 1fr); }
-  .results { order: -1; }
+  .results { display: contents; }
+  .results > :global(*) { order: -1; }
 }
 
 @media print {

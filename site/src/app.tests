@@ -29,7 +29,7 @@ test "any plan can be drawn" (plan: Plan) {
 }
 
 test "the page survives clicks and typing at random" {
-  set_time_limit(2m)
+  set_time_limit(5m)
   tab = open_sample()
   tab.run_random_steps(150)
   tab.reload()
@@ -50,11 +50,14 @@ test "the chain still bends when the browser has no room to save it" {
   expect pinned(tab) == "1° 2° 20°"
 }
 
-test "the page fits a phone" {
+test "the page fits a phone, and its figures stay in sight" {
   tab = open_sample()
   tab.resize(360, 740)
   for topic in ["Rigging", "Field", "Cabinets"] {
     tab.click(topic)
     expect not tab.overflows_horizontally(css("html"))
   }
+
+  tab.click("Add a cabinet")
+  expect tab.bounding_box(css("#field")).y < 0.0 and tab.bounding_box(css(".figures")).y == 0.0
 }

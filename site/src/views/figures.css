@@ -7,6 +7,14 @@ b { font-weight: 500; }
 .over { color: var(--bad); }
 .under { color: var(--good); }
 
+/* In one column, the figures stay in sight while the chain is bent further down the page. */
+@media (width < 860px) {
+  .figures { position: sticky; top: 0; z-index: 5; padding-block: 4px; background: #06070e; }
+}
+
 @media (width < 640px) {
-  .figures { grid-template-columns: 1fr 1fr; }
+  .figures { gap: 4px; }
+  .panel { padding: 5px 6px; border-radius: 8px; }
+  dt, .hint { font-size: 0.66rem; line-height: 1.25; }
+  .amount { font-size: 0.82rem; }
 }

@@ -75,7 +75,7 @@ view Grid() {
   }
   <scenery.Distances y={height - 8.0}/>
   <line class="limit-line" x1={@back} x2={@plot.x.end} y1={@limit} y2={@limit}/>
-  <text x={min(@back + 6.0, @plot.x.end - 170.0)} y={max(@limit - 6.0, 12.0)}>
+  <text x={min(@back + 6.0, @plot.x.end - 124.0)} y={max(@limit - 6.0, 12.0)}>
     "Limit {desk.plan.fence_limit} dB"
   </text>
 }
