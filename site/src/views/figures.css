@@ -16,5 +16,8 @@ b { font-weight: 500; }
   .figures { gap: 4px; }
   .panel { padding: 5px 6px; border-radius: 8px; }
   dt, .hint { font-size: 0.66rem; line-height: 1.25; }
-  .amount { font-size: 0.82rem; }
+  .amount { font-size: 0.78rem; }
+
+  /* There is room for three lines, so that a new figure can't shift a drawing under a finger. */
+  .hint { min-height: 3.75em; }
 }
