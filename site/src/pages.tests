@@ -2,6 +2,7 @@
 import json
 import test_tabs { BrowserTab, css, open_tab }
 import ./rules/plan { Plan }
+import ./rules/point { Point }
 import ./rules/samples { plain_plan }
 
 pub fn open_plan(plan: Plan) -> BrowserTab {
@@ -31,4 +32,17 @@ pub fn enter(tab: BrowserTab, field: Str, text: Str) {
 
 pub fn saved(tab: BrowserTab) -> Plan {
   json.try_decode<Plan>(tab.stored(:local, "plan") else "") else panic("no plan is saved")
+}
+
+// Reads the corners of a polygon or a polyline.
+pub fn corners(tab: BrowserTab, selector: Str) -> List<Point> {
+  points = tab.attribute(css(selector), "points") else ""
+  numbers = points.replace(",", " ").words().list().filter_map(word => word.to_float())
+  List.filled_by(numbers.size / 2, i => Point(numbers[2 * i], numbers[2 * i + 1]))
+}
+
+// Measures how far a cabinet's face leans in a drawing, in degrees below the horizon.
+pub fn lean(tab: BrowserTab, selector: Str) -> Text {
+  outline = corners(tab, selector)
+  (outline[0].x - outline[1].x).atan2(outline[1].y - outline[0].y).to_degrees().to_fixed(0)
 }

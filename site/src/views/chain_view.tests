@@ -1,15 +1,8 @@
 import test_tabs { BrowserTab, css, open_tab }
-import ../pages { drawn, figures, open_plan, open_sample, pinned }
+import ../pages { drawn, figures, lean, open_plan, open_sample, pinned }
 import ../rules/samples { plain_plan }
 
 with test_tabs
-
-// Measures how far a cabinet's face leans in the drawing, in degrees below the horizon.
-fn lean(tab: BrowserTab, kind: Str) -> Text {
-  points = tab.attribute(css("#chain .kind-{kind} .grille"), "points") else ""
-  numbers = points.replace(",", " ").words().list().filter_map(word => word.to_float())
-  (numbers[0] - numbers[2]).atan2(numbers[3] - numbers[1]).to_degrees().to_fixed(0)
-}
 
 test "the chain is drawn at its true angles, with its weight below the hook" {
   var plan = plain_plan([1, 2, 5], hole: 6)
@@ -17,7 +10,7 @@ test "the chain is drawn at its true angles, with its weight below the hook" {
   tab = open_plan(plan)
   expect tab.texts(css(".cabinet text")) == ["1", "2", "3", "4"]
   expect pinned(tab) == "1° 2° 5°"
-  expect lean(tab, "c") == "22"
+  expect lean(tab, "#chain .kind-c .grille") == "22"
   expect drawn(tab, "#chain .hook", "cx") is some(x) and drawn(tab, ".plumb circle", "cx") == x
 }
 
@@ -84,4 +77,15 @@ test "a change in another tab shows here, and can't be undone from here" {
   tab.press_in("Hook", "right")
   open_tab("/").press_in("Hinge above cabinet 2", "right")
   expect pinned(tab) == "0° 2° 5°" and tab.is_disabled("Undo")
+}
+
+test "a touch that the browser takes over for scrolling bends nothing" {
+  tab = open_sample()
+  box = tab.bounding_box("Hinge above cabinet 3")
+  (x, y) = (box.x + box.width / 2.0, box.y + box.height / 2.0)
+  tab.finger_down(css("html"), x, y)
+  tab.finger_move(css("html"), x - 28.0, y)
+  expect pinned(tab) == "1° 10° 5°"
+  tab.cancel_touch()
+  expect pinned(tab) == "1° 2° 5°"
 }

@@ -1,6 +1,6 @@
 // The figures for each pinning here were checked with reference/model.py.
 import test_tabs { BrowserTab, becomes_true, css, open_tab, wait }
-import ../pages { drawn, enter, figures, open_plan, open_sample, pinned }
+import ../pages { drawn, enter, figures, lean, open_plan, open_sample, pinned }
 import ../rules/plan { Plan }
 import ../rules/rig { Loudness }
 import ../rules/samples { plain_plan }
@@ -25,6 +25,7 @@ test "a proposal is only previewed until it's used, and can then be undone" {
     == ["More even: ±0.55 dB, with 87.6 dB at the fence.", "0° 0° 20° on hole 4, averaging 93.2 dB"]
   expect pinned(tab) == "1° 2° 5°"
   expect drawn(tab, ".proposed circle", "cy") == 86 and tab.count(css(".ghost-chain polygon")) == 4
+  expect lean(tab, ".ghost-chain polygon:last-child") == "19"
 
   tab.click("Use these angles")
   expect pinned(tab) == "0° 0° 20°"
