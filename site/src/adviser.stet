@@ -2,7 +2,7 @@
 import ./desk
 import ./rules/coverage { Coverage }
 import ./rules/plan { Plan }
-import ./rules/proposal { Proposal, adopt }
+import ./rules/proposal { Proposal }
 import ./rules/search { Search }
 
 // A trial's work grows with the chain, so a longer chain gets fewer trials in each frame.
@@ -39,9 +39,9 @@ pub fn dismiss() {
   @offer = none
 }
 
-// This is the only way from a proposal into the plan.
 pub fn accept() {
-  offered = copy (@proposal else return)
-  desk.change(plan => _ = adopt(edit plan, offered))
+  claim never uses Storage except [desk.use_proposal]
+
+  desk.use_proposal(@proposal else return)
   dismiss()
 }

@@ -5,6 +5,7 @@ import ./rules/coverage { Coverage }
 import ./rules/examples { Example }
 import ./rules/hang { Hang }
 import ./rules/plan { Plan }
+import ./rules/proposal { Proposal, adopt, differs_only_in_pinning, is_improvement }
 import ./rules/sound { Sound }
 
 // A drag shows a draft, which is saved as one step when its pointer is lifted.
@@ -34,6 +35,23 @@ pub fn change(make_change: fn(edit Plan)) {
   var next = copy @saved
   @history.change(edit next, make_change)
   save(next)
+}
+
+// This is the only way from a proposal into the plan.
+pub fn use_proposal(proposal: Proposal) {
+  // What's saved is the plan as it was, or a more even pinning of it that keeps the fence limit.
+  claim never uses Storage except [save]
+  claim before save(next) {
+    next == old @saved
+      or (is_improvement(next, old @saved) and differs_only_in_pinning(next, old @saved))
+  }
+
+  // A proposal like that is always saved, just as it was offered.
+  claim if proposal.tried_on(old @saved) is some(tried) and is_improvement(tried, old @saved) {
+    any save(next) returned _ { next == tried }
+  }
+
+  change(plan => _ = adopt(edit plan, proposal))
 }
 
 pub fn go_back() {

@@ -30,6 +30,15 @@ pub fn enter(tab: BrowserTab, field: Str, text: Str) {
   tab.press("tab")
 }
 
+// Presses on a part and moves sideways, without letting go.
+pub fn pull(tab: BrowserTab, part: Str, pixels: F64) {
+  box = tab.bounding_box(part)
+  (x, y) = (box.x + box.width / 2.0, box.y + box.height / 2.0)
+  tab.point_at(css("html"), x, y)
+  tab.pointer_down()
+  for share in [0.5, 1.0] { tab.point_at(css("html"), x + pixels * share, y) }
+}
+
 pub fn saved(tab: BrowserTab) -> Plan {
   json.try_decode<Plan>(tab.stored(:local, "plan") else "") else panic("no plan is saved")
 }

@@ -31,7 +31,7 @@ pub fn Proposal.tried_on(self, plan: Plan) -> Plan? {
   tried
 }
 
-spec fn differs_only_in_pinning(a: Plan, b: Plan) -> Bool {
+pub spec fn differs_only_in_pinning(a: Plan, b: Plan) -> Bool {
   Plan { ..a, rig: b.rig } == b
     and Rig { ..a.rig, chain: b.rig.chain, frame: b.rig.frame } == b.rig
     and Frame { ..a.rig.frame, hole: 1 } == Frame { ..b.rig.frame, hole: 1 }
@@ -63,7 +63,7 @@ pub fn adopt(edit plan: Plan, proposal: Proposal) -> Verdict {
   verdict
 }
 
-spec fn is_improvement(after: Plan, before: Plan) -> Bool {
+pub spec fn is_improvement(after: Plan, before: Plan) -> Bool {
   Coverage.of(after).unevenness < Coverage.of(before).unevenness
     and Coverage.of(after).fence <= before.fence_limit
 }

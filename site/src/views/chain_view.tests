@@ -1,5 +1,5 @@
-import test_tabs { BrowserTab, css, open_tab }
-import ../pages { drawn, figures, lean, open_plan, open_sample, pinned }
+import test_tabs { css, open_tab }
+import ../pages { drawn, figures, lean, open_plan, open_sample, pinned, pull }
 import ../rules/samples { plain_plan }
 
 with test_tabs
@@ -12,15 +12,6 @@ test "the chain is drawn at its true angles, with its weight below the hook" {
   expect pinned(tab) == "1° 2° 5°"
   expect lean(tab, "#chain .kind-c .grille") == "22"
   expect drawn(tab, "#chain .hook", "cx") is some(x) and drawn(tab, ".plumb circle", "cx") == x
-}
-
-// Presses on a part and moves sideways, without letting go.
-fn pull(tab: BrowserTab, part: Str, pixels: F64) {
-  box = tab.bounding_box(part)
-  (x, y) = (box.x + box.width / 2.0, box.y + box.height / 2.0)
-  tab.point_at(css("html"), x, y)
-  tab.pointer_down()
-  for share in [0.5, 1.0] { tab.point_at(css("html"), x + pixels * share, y) }
 }
 
 // The new figures are from `python3 reference/model.py 6 1 2 10`.
