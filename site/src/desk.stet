@@ -6,6 +6,7 @@ import ./rules/examples { Example }
 import ./rules/hang { Hang }
 import ./rules/plan { Plan }
 import ./rules/proposal { Proposal, adopt, differs_only_in_pinning, is_improvement }
+import ./rules/rig { Gain }
 import ./rules/sound { Sound }
 
 // A drag shows a draft, which is saved as one step when its pointer is lifted.
@@ -36,6 +37,8 @@ pub fn change(make_change: fn(edit Plan)) {
   @history.change(edit next, make_change)
   save(next)
 }
+
+pub fn set_gain(gain: Gain) { change(plan => plan.rig.gain = gain) }
 
 // This is the only way from a proposal into the plan.
 pub fn use_proposal(proposal: Proposal) {

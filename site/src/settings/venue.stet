@@ -24,11 +24,7 @@ pub view Venue() {
       amount={desk.plan.fence_limit}
       on.change={desk.change(plan => plan.fence_limit = value)}
     />
-    <Entry
-      label="Gain (dB)"
-      amount={desk.plan.rig.gain}
-      on.change={desk.change(plan => plan.rig.gain = value)}
-    />
+    <Entry label="Gain (dB)" amount={desk.plan.rig.gain} on.change={desk.set_gain(value)}/>
   </div>
   <h3>"Ground"</h3>
   <p class="hint">"In meters, with distances measured from below the hook."</p>

@@ -1,6 +1,5 @@
 // The close-up of the chain, where it's bent by dragging or by the arrow keys.
 import ./hardware
-import ../adviser
 import ../desk
 import ../drawing/close_up
 import ../rules/hang { Cabinet }
@@ -63,7 +62,7 @@ pub view ChainView() {
       for i, cabinet in desk.hang.cabinets[1..] key i { <Hinge index={i} below={cabinet}/> }
       if @picked >= 0 { <Tail/> }
       <hardware.PlumbLine/>
-      if adviser.preview is some(proposed) { <hardware.Ghost rig={proposed.rig}/> }
+      <hardware.Ghost/>
     </svg>
     if @picked >= 0 { <PinPlate hinge={@picked}/> }
   </section>

@@ -1,8 +1,8 @@
 // The parts of the chain's close-up.
+import ../adviser
 import ../desk
 import ../drawing/close_up
 import ../rules/hang { Cabinet, Hang }
-import ../rules/rig { Rig }
 import ../words
 
 // This goes by the saved plan, so the scale holds still under a drag.
@@ -67,7 +67,9 @@ pub view PlumbLine() {
 }
 
 // The outline of a chain that's only proposed.
-pub view Ghost(rig: Rig) {
+pub view Ghost() {
+  rig = adviser.preview?.rig else return
+
   <g class="ghost-chain">
     for i, cabinet in Hang.of(rig).cabinets key i {
       <polygon points={@plot.outline(close_up.outline(cabinet, rig))}/>

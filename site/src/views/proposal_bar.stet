@@ -75,7 +75,7 @@ view TurnDown() {
   live excess = desk.coverage.fence - desk.plan.fence_limit
 
   fn retry_at(gain: Gain) {
-    desk.change(plan => plan.rig.gain = gain)
+    desk.set_gain(gain)
     adviser.propose(@may_move_hook)
   }
 
