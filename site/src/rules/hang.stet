@@ -1,5 +1,6 @@
 // How a rig settles under its own weight. Once it's pinned, it's one rigid body on one hook, so it
 // swings until its center of mass is straight below that hook.
+import ./chain { Angle }
 import ./point { Point }
 import ./rig { Rig }
 
@@ -29,9 +30,31 @@ pub fn Hang.lowest(self) -> F64 {
 }
 
 pub fn Hang.of(rig: Rig) -> Hang {
+  claim result.cabinets.size == rig.chain.cabinets.size
+  claim follows_the_rig(result.cabinets, rig, result.tilt)
+
   level = held_at(rig, 0.0)
   offset = level.hook.minus(level.center_of_mass)
   held_at(rig, offset.x.atan2(offset.y))
+}
+
+// Each cabinet has the size that was entered for its own type. The top one aims as the frame does.
+// Each other hangs from the foot of the one above, and is turned down by the pin between them.
+spec fn follows_the_rig(cabinets: [Cabinet], rig: Rig, tilt: F64) -> Bool {
+  every i, cabinet in cabinets {
+    model = rig.models[Int(rig.chain.cabinets[i])]
+    identical(cabinet.height, F64(model.height) / 100.0)
+      and identical(cabinet.depth, F64(model.depth) / 100.0)
+      and if i == 0 {
+        identical(cabinet.aim, tilt)
+      } else {
+        is_pinned(cabinets[i - 1], rig.chain.hinges[i - 1], cabinet)
+      }
+  }
+}
+
+spec fn is_pinned(above: Cabinet, pin: Angle, below: Cabinet) -> Bool {
+  identical(below.corner, above.foot()) and identical(below.aim, above.aim - F64(pin).to_radians())
 }
 
 // Where everything would be if the frame were held at this tilt. The hinges are at the front, so
@@ -44,6 +67,10 @@ fn held_at(rig: Rig, tilt: F64) -> Hang {
 
   var aim = tilt, moment = frame_center.times(F64(frame.weight)), cabinets = List<Cabinet>()
   for i, kind in rig.chain.cabinets {
+    invariant cabinets.size == i and follows_the_rig(cabinets, rig, tilt)
+    invariant identical(aim, cabinets.last()?.aim else tilt)
+    invariant i == 0 or identical(corner, cabinets[i - 1].foot())
+
     if i > 0 { aim -= F64(rig.chain.hinges[i - 1]).to_radians() }
     model = rig.model(kind)
     (height, depth) = (F64(model.height) / 100.0, F64(model.depth) / 100.0)

@@ -23,3 +23,28 @@ pub fn bank() -> Field {
 pub fn plain_plan(hinges: [Angle], hole: Hole = 4) -> Plan {
   Plan { title: "Test", rig: plain_rig(hinges, hole: hole), field: bank(), fence_limit: 100 }
 }
+
+// The three types differ in every figure, and the top cabinet isn't of the first type. Its figures
+// come from `python3 reference/model.py baacb 5 1 2 10 5`.
+pub fn mixed_plan() -> Plan {
+  var plan = plain_plan([1, 2, 10, 5], hole: 5)
+  plan.rig.models = [
+    Model { name: "Long", height: 50, depth: 70, weight: 80, spread: 6, level: 122 },
+    Model { name: "Mid", height: 35, depth: 50, weight: 45, spread: 14, level: 118 },
+    Model { name: "Fill", height: 20, depth: 30, weight: 15, spread: 40, level: 111 },
+  ]
+
+  for i, kind in [Kind.b, :a, :a, :c, :b] { plan.rig.chain.set_kind(i, kind) }
+  plan
+}
+
+// A generated Chain has only a few cabinets, since few long ones keep its claims by chance. A test
+// takes one of these to get a plan with any number.
+pub data AnyPlan { rest: Plan, kinds: [Kind; 24], angles: [Angle; 24], count: Count }
+pub type Count = Int where 1 <= it <= 24
+
+pub fn AnyPlan.plan(self) -> Plan {
+  var plan = copy @rest
+  plan.rig.chain = Chain.of(@angles, @kinds[..@count], @angles[1..@count])
+  plan
+}
