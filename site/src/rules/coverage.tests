@@ -1,4 +1,5 @@
-import ./samples { plain_plan }
+import ./samples { AnyPlan, mixed_plan, plain_plan }
+import ./slow_estimate
 
 // These figures are from `python3 reference/model.py 6 1 2 5`.
 test "the coverage of a bank matches the reference" {
@@ -7,6 +8,14 @@ test "the coverage of a bank matches the reference" {
   expect levels == ["93.994", "101.617", "99.074", "91.111", "85.710"]
   expect coverage.average.to_fixed(3) == "95.633"
   expect coverage.unevenness == 5.25 and coverage.fence == 78.6
+}
+
+test "the coverage of a chain of mixed types matches the reference" {
+  coverage = Coverage.of(mixed_plan())
+  levels = [0, 15, 30, 45, 60].map(i => coverage.listeners[i].level.to_fixed(3))
+  expect levels == ["94.582", "96.163", "96.788", "97.286", "93.895"]
+  expect coverage.average.to_fixed(3) == "96.377"
+  expect coverage.unevenness == 0.93 and coverage.fence == 86.7
 }
 
 // The reference gives 74.107 dB.
@@ -19,4 +28,18 @@ test "any plan has an estimate, from its barrier to its back" (plan: Plan) {
   expect coverage.listeners.all(it => it.level.is_finite())
   expect coverage.listeners[0].distance == F64(plan.field.barrier().distance)
   expect (coverage.listeners[60].distance - F64(plan.field.back().distance)).abs() < 1e-9
+}
+
+// How far apart the floats' rounding may leave two versions of a level, in decibels.
+const noise = 1e-6
+
+test "any plan's figures are those of the slow estimate" (sample: AnyPlan) {
+  set_time_limit(120s)
+  plan = sample.plan()
+  (coverage, levels) = (Coverage.of(plan), slow_estimate.field_levels(plan))
+  expect coverage.listeners.size == levels.size
+  for i, listener in coverage.listeners { expect (listener.level - levels[i]).abs() < noise }
+  expect (coverage.average - math.sum(levels) / 61.0).abs() < noise
+  expect (F64(coverage.unevenness) - slow_estimate.unevenness(plan)).abs() < 0.005 + noise
+  expect -noise < F64(coverage.fence) - slow_estimate.fence_level(plan) < 0.1 + noise
 }

@@ -1,4 +1,6 @@
-import ./samples { plain_plan }
+import ./rig { Tenths }
+import ./samples { mixed_plan, plain_plan }
+import ./slow_estimate
 
 // By the reference, this is ±8.34 dB, with 72.8 dB at the fence.
 fn steep() -> Plan { plain_plan([2, 5, 10], hole: 7) }
@@ -33,3 +35,25 @@ test "a proposal for other hardware doesn't fit" {
   expect Proposal { ..gentle, hinges: [1, 2, 3] }.verdict(steep()) == :does_not_fit
   expect Proposal { ..gentle, hole: 8 }.verdict(steep()) == :does_not_fit
 }
+
+// The claims go by the rounded figures of the same estimate that the code uses. This judges what's
+// adopted by another, unrounded, with the limit set at or next to the proposal's own level.
+test "nobody is worse off for a proposal, by the slow estimate" (pins: [Pick; 4], hole: Pick) {
+  set_time_limit(120s)
+  var before = mixed_plan()
+  before.rig.frame.hole = 7
+  proposal = Proposal { hinges: pins.map(i => before.rig.chain.pins[i]), hole: hole + 1 }
+  tried = proposal.tried_on(before) else panic("the proposal doesn't fit")
+  fence = slow_estimate.fence_level(tried)
+  gained = slow_estimate.unevenness(before) - slow_estimate.unevenness(tried)
+  for tenths in [(fence * 10.0).floor(), (fence * 10.0).ceil()] {
+    before.fence_limit = Tenths.units(tenths.to_int_clamped())
+    var plan = copy before
+    _ = adopt(edit plan, proposal)
+    is_within = fence <= F64(before.fence_limit)
+    if plan != before { expect is_within and gained > 0.0 }
+    if is_within and gained > 0.01 { expect Proposal.of(plan) == proposal }
+  }
+}
+
+type Pick = Int where 0 <= it <= 5

@@ -42,6 +42,13 @@ fn Source.new(cabinet: Cabinet, model: Model, gain: F64) -> Source {
 pub type Sound { sources: List<Source>, pub readonly center: Point }
 
 pub fn Sound.of(rig: Rig) -> Sound {
+  // Each cabinet plays once, from where it hangs, and by the figures of its own type.
+  claim result.sources.size == rig.chain.cabinets.size
+  claim every i, source in result.sources {
+    model = rig.models[Int(rig.chain.cabinets[i])]
+    identical(source, Source(Hang.of(rig).cabinets[i], model, F64(rig.gain)))
+  }
+
   cabinets = Hang.of(rig).cabinets
   sources = List.filled_by(cabinets.size, i => {
     Source(cabinets[i], rig.model(rig.chain.cabinets[i]), F64(rig.gain))

@@ -36,3 +36,14 @@ test "the gain and each cabinet's own level both count" {
   rig.gain = -3
   expect level_ahead(rig, 1.0).to_fixed(1) == "107.0"
 }
+
+// The top cabinet is too quiet to count. At 30° up, the lower one is at the edge of its own spread,
+// where the top one's would leave only the spill.
+test "a cabinet has its own type's spread, and not its neighbor's" {
+  var rig = plain_rig([0])
+  rig.models[0] = Model { ..rig.models[0], height: 300, spread: 2, level: 30 }
+  rig.models[2] = Model { ..rig.models[2], height: 300, spread: 60 }
+  rig.chain.set_kind(1, :c)
+  drop = level_ahead(rig, 300.0) - level_ahead(rig, 300.0, degrees_up: 30.0)
+  expect drop.to_fixed(0) == "6"
+}
