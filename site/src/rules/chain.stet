@@ -41,6 +41,10 @@ fn gap(a: Degrees, b: Degrees) -> Degrees {
   if a < b { b - a } else { a - b }
 }
 
+spec fn is_as_near(angle: Degrees, other: Degrees, wanted: Degrees) -> Bool {
+  (angle.units - wanted.units).abs() <= (other.units - wanted.units).abs()
+}
+
 // Of two pins that are equally near, this returns the first.
 fn nearest(pins: [Angle], wanted: Degrees) -> Angle {
   require pins.size >= 1
@@ -58,6 +62,7 @@ pub fn Chain.bend(edit self, hinge: Size, wanted: Degrees) {
     if pin == wanted { @hinges[hinge] == wanted }
   }
 
+  claim every pin in @pins { is_as_near(@hinges[hinge], pin, wanted) }
   claim every other in 0..@hinges.size { other == hinge or @hinges[other] == old @hinges[other] }
 
   @hinges[hinge] = nearest(@pins, wanted)
@@ -90,6 +95,9 @@ pub fn Chain.curl(edit self, steps: Int) {
 
 // Adds a copy of the bottom cabinet and its hinge, unless the chain is full.
 pub fn Chain.add_cabinet(edit self) {
+  claim @cabinets.size == min(old @cabinets.size + 1, max_cabinets)
+  claim is_top_of(old self, self)
+
   if @cabinets.size == max_cabinets { return }
   @hinges.push(@hinges.last() else @pins[0])
   @cabinets.push(@cabinets[@cabinets.size - 1])
@@ -97,9 +105,18 @@ pub fn Chain.add_cabinet(edit self) {
 
 // Takes off the bottom cabinet, unless it's the only one.
 pub fn Chain.remove_cabinet(edit self) {
+  claim @cabinets.size == max(old @cabinets.size - 1, 1)
+  claim is_top_of(self, old self)
+
   if @cabinets.size == 1 { return }
   @hinges.pop()
   @cabinets.pop()
+}
+
+spec fn is_top_of(short: Chain, long: Chain) -> Bool {
+  short.pins == long.pins
+    and short.cabinets == long.cabinets[..short.cabinets.size]
+    and short.hinges == long.hinges[..short.hinges.size]
 }
 
 pub fn Chain.set_kind(edit self, cabinet: Size, kind: Kind) { @cabinets[cabinet] = kind }
@@ -111,6 +128,10 @@ pub fn Chain.set_pins(edit self, entered: [Angle]) {
   claim @cabinets == old @cabinets
   claim every i, hinge in old @hinges {
     if entered.has(hinge) { @hinges[i] == hinge }
+  }
+
+  claim every i, hinge in old @hinges {
+    every pin in entered { is_as_near(@hinges[i], pin, hinge) }
   }
 
   var pins = List<Angle>()

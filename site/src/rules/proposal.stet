@@ -55,6 +55,10 @@ pub fn adopt(edit plan: Plan, proposal: Proposal) -> Verdict {
     == (proposal.tried_on(old plan) is some(tried) and is_improvement(tried, old plan))
   claim if result == :better { proposal.tried_on(old plan) == plan } else { plan == old plan }
 
+  // There's always a verdict, unless a level comes out as something other than a finite number.
+  claim terminates
+  claim never panics except [coverage.whole]
+
   verdict = proposal.verdict(plan)
   if verdict == :better {
     plan = proposal.tried_on(plan) else panic("a better proposal fits")

@@ -32,6 +32,15 @@ pub fn rows(rig: Rig) -> List<Row> {
     if row.pin is some(pin) { rig.chain.pins.has(pin) }
   }
 
+  // A row's aim and height are those of its own cabinet in the air.
+  claim every i, cabinet in Hang.of(rig).cabinets {
+    identical(result[i].aim, cabinet.aim) and identical(result[i].height, cabinet.face().y)
+  }
+
+  // Every rig has a sheet.
+  claim terminates
+  claim never panics
+
   hung = Hang.of(rig).cabinets
   List.filled_by(rig.chain.cabinets.size, i => {
     kind = rig.chain.cabinets[i]
