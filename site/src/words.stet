@@ -14,3 +14,12 @@ pub fn aim(radians: F64) -> Text {
 
 expect [pin(10), pin(7.5), pin(0.25)] == ["10°", "7.5°", "0.25°"]
 expect [aim(0.1), aim(-0.1), aim(-0.0001)] == ["5.7° up", "5.7° down", "level"]
+
+// The pins' field reads these words back, so a rounded one would change the pins as well as the
+// sheet.
+test "every pin is written exactly" {
+  for units in 0..=2000 {
+    angle = Degrees.units(units)
+    expect Degrees.read(pin(angle).strip_suffix("°") else "") == angle
+  }
+}

@@ -1,7 +1,9 @@
 import test_tabs { css }
-import ../pages { enter, figures, open_sample, pinned, saved }
+import ../pages { enter, figures, open_plan, open_sample, pinned, saved }
+import ../rules/chain { Degrees }
 import ../rules/field { Mark }
 import ../rules/rig { Frame, Model }
+import ../rules/samples { plain_plan }
 
 with test_tabs
 
@@ -67,6 +69,32 @@ test "a pin is added once, in order, and only if it's an angle" {
 
   expect tab.texts(css(".plate button")).join(" ") == "0° 1° 2° 3.25° 5° 7° 10° 20°"
   expect tab.screen().contains("A pin is an angle from 0 to 20°")
+}
+
+test "a pin is taken as it's typed or not at all, and a comma separates two" {
+  tab = open_sample()
+  tab.click("Rigging")
+  for typed in ["3.256", ".25", "12.5°", "19.99", "20.01", "3,4"] {
+    tab.type("Pin angles", typed)
+    tab.press("enter")
+  }
+
+  expect saved(tab).rig.chain.pins == [0, 0.25, 1, 2, 3, 4, 5, 10, 12.5, 19.99, 20]
+  expect saved(tab).rig.chain.hinges == [1, 2, 5]
+}
+
+test "a thirty-second pin is taken, and a thirty-third is turned down" {
+  var plan = plain_plan([1, 2, 5])
+  plan.rig.chain.set_pins(List.filled_by(31, i => Degrees.units(50 * i)))
+  tab = open_plan(plan)
+  tab.click("Rigging")
+  for typed in ["19", "20"] {
+    tab.type("Pin angles", typed)
+    tab.press("enter")
+  }
+
+  expect saved(tab).rig.chain.pins == plan.rig.chain.pins + [19]
+  expect tab.is_visible("Keep from 1 to 32 pins.")
 }
 
 test "removing a pin that's in use moves its hinges, and the last pin stays" {

@@ -36,3 +36,30 @@ test "a file with a hinge that's off its pins isn't opened" {
   expect tab.is_visible("That file isn't a valid plan, so nothing has changed.")
   expect pinned(tab) == "1° 2° 5°"
 }
+
+test "nor is a file that breaks any other rule of a plan" {
+  (good, bad) = each(
+    (`"pins":[0.00,1.00`, `"pins":[1.00,0.00`),
+    (`"pins":[0.00,1.00`, `"pins":[1.00,1.00`),
+    (`20.00]`, `20.01]`),
+    (`"cabinets":["a",`, `"cabinets":[`),
+    (`"hole":6`, `"hole":8`),
+    (`"distance":30.0`, `"distance":50.0`),
+    (`"spread":10.0`, `"spread":0.0`),
+  )
+
+  tab = open_sample()
+  before = saved(tab)
+  expect json.encode(before).contains(good)
+  tab.add_file("edited.json", "application/json", json.encode(before).replace(good, bad).bytes)
+  tab.type("Plan file", "edited.json")
+  expect tab.is_visible("That file isn't a valid plan, so nothing has changed.")
+  expect saved(tab) == before
+}
+
+test "nor is a file that isn't text" {
+  tab = open_sample()
+  tab.add_file("photo.json", "application/json", [0xff, 0xd8, 0xff])
+  tab.type("Plan file", "photo.json")
+  expect tab.is_visible("That file isn't a valid plan, so nothing has changed.")
+}

@@ -1,8 +1,8 @@
 import test_tabs { BrowserTab, css }
 import ../pages { open_plan, open_sample }
-import ../rules/chain { Angle }
+import ../rules/chain { Angle, Degrees }
 import ../rules/plan { Plan }
-import ../rules/samples { plain_plan }
+import ../rules/samples { AnyPlan, mixed_plan, plain_plan }
 
 with test_tabs
 
@@ -26,6 +26,31 @@ test "the sheet has the reference's figures, from top to bottom" {
   expect facts[5..] == ["95.6 ±5.25 dB", "78.6 dB", "100.0 dB"]
   expect tab.texts(css("dialog .tag text")) == ["1°", "2°", "5°"]
   expect tab.count(css(".alert")) == 0
+}
+
+test "the sheet of a mixed chain has the reference's figures" {
+  tab = open_plan(mixed_plan())
+  tab.click("Pinning sheet")
+  expect column(tab, 2) == ["B · Mid", "A · Long", "A · Long", "C · Fill", "B · Mid"]
+  expect column(tab, 3) == ["frame", "1°", "2°", "10°", "5°"]
+  expect column(tab, 4) == ["4.6° down", "5.6° down", "7.6° down", "17.6° down", "22.6° down"]
+  expect column(tab, 5) == ["9.67 m", "9.25 m", "8.75 m", "8.41 m", "8.15 m"]
+  facts = tab.texts(css(".facts dd"))
+  expect facts[..5] == ["5 from the front", "10.0 m", "4.6° down", "315.0 kg", "7.99 m"]
+  expect facts[5..] == ["96.4 ±0.93 dB", "86.7 dB", "100.0 dB"]
+}
+
+test "any chain's sheet shows each cabinet once, with exactly its pin" (sample: AnyPlan) {
+  set_time_limit(5m)
+  plan = sample.plan()
+  chain = plan.rig.chain
+  tab = open_plan(plan)
+  tab.click("Pinning sheet")
+  expect column(tab, 1) == List.filled_by(chain.cabinets.size, i => "{i + 1}")
+  expect column(tab, 2).map(text => text[0]) == chain.cabinets.map(kind => "ABC"[Int(kind)])
+  pins = column(tab, 3)
+  expect pins[0] == "frame" and pins[1..] == tab.texts(css("dialog .tag text"))
+  for i, hinge in chain.hinges { expect Degrees.read(pins[i + 1].replace("°", "")) == hinge }
 }
 
 test "the longest chain is listed whole, and its rows can't be sorted" {
