@@ -1,5 +1,5 @@
 import ./examples { Example }
-import ./samples { plain_plan }
+import ./samples { AnyPlan, plain_plan }
 
 fn searched(plan: Plan, may_move_hook: Bool = true) -> Proposal {
   var search = Search(plan, may_move_hook)
@@ -41,6 +41,23 @@ test "the search doesn't even things out by aiming over everyone's heads" {
   expect Hang.of(tried(searched(plan), plan).rig).tilt.to_degrees() < -10.0
 }
 
+// This chain hangs level, with its face 9.68 m up. The ears that are nearest to its aim are at the
+// back, 50 m out and 5.7 m up, which is 4.58° below it.
+test "aiming over everyone's heads is judged by the top cabinet's own spread" {
+  var plan = plain_plan([0])
+  plan.rig.models[2].spread = 4
+  expect overshoot(plan, Hang.of(plan.rig)) == 0.0
+  plan.rig.chain.set_kind(0, :c)
+  expect overshoot(plan, Hang.of(plan.rig)).to_fixed(2) == "2.58"
+}
+
+// Straight, this chain would hang 2.52 m below its hook.
+test "the search doesn't even things out by putting the chain in the ground" {
+  var plan = plain_plan([20, 20, 20, 20, 20])
+  plan.rig.hook_height = 2.4
+  expect Hang.of(tried(searched(plan), plan).rig).lowest() > 0.0
+}
+
 test "the hook stays in its hole if it's told to" {
   plan = plain_plan([2, 5, 10], hole: 7)
   expect searched(plan).hole != 7
@@ -51,8 +68,10 @@ test "a single cabinet has no hinges to search" {
   expect searched(plain_plan([])).hinges.is_empty()
 }
 
-test "whatever the plan, each kind of trial fits its rig" (plan: Plan) {
-  var search = Search(plan, true)
-  expect Proposal.of(search.fresh_curve()).tried_on(plan) is not none
-  expect Proposal.of(search.nudged()).tried_on(plan) is not none
+test "whatever the plan, each kind of trial fits its rig" (plan: Plan, sample: AnyPlan) {
+  for start in [plan, sample.plan()] {
+    var search = Search(start, true)
+    expect Proposal.of(search.fresh_curve()).tried_on(start) is not none
+    expect Proposal.of(search.nudged()).tried_on(start) is not none
+  }
 }

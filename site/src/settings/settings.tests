@@ -1,11 +1,13 @@
-import test_tabs { css }
+import test_tabs { BrowserTab, css }
 import ../pages { enter, figures, open_plan, open_sample, pinned, saved }
 import ../rules/chain { Degrees }
 import ../rules/field { Mark }
 import ../rules/rig { Frame, Model }
-import ../rules/samples { plain_plan }
+import ../rules/samples { mixed_plan, plain_plan }
 
 with test_tabs
+
+fn values(tab: BrowserTab, fields: [Str]) -> Text { fields.map(it => tab.value(it)).join(" ") }
 
 // The figures are from `python3 reference/model.py 4`.
 test "the chain can be cut down to one cabinet, and built up again" {
@@ -17,6 +19,23 @@ test "the chain can be cut down to one cabinet, and built up again" {
   expect figures(tab) == ["±1.13 dB", "86.2 dB", "78.2 dB", "level"]
   tab.click("Add a cabinet")
   expect pinned(tab) == "0°" and tab.is_visible("Pin between cabinets 1 and 2")
+}
+
+test "each field shows its own part of the plan" {
+  var plan = mixed_plan()
+  plan.rig.gain = -3
+  plan.rig.hook_height = 12
+  tab = open_plan(plan)
+  expect [1, 2, 3, 4, 5].map(i => tab.value("Type of cabinet {i}")).join("") == "baacb"
+  tab.click("Type C")
+  expect values(tab, ["Name", "Spread (°)", "Height (cm)"]) == "Fill 40.0 20.0"
+  expect values(tab, ["Depth (cm)", "Weight (kg)", "Level at 1 m (dB)"]) == "30.0 15.0 111.0"
+  tab.click("Rigging")
+  expect values(tab, ["Hook height (m)", "In hole", "Holes"]) == "12.0 5 7"
+  expect values(tab, ["Hole spacing (cm)", "Frame weight (kg)"]) == "10.0 50.0"
+  tab.click("Field")
+  expect values(tab, ["Fence limit (dB)", "Gain (dB)"]) == "100.0 -3.0"
+  expect values(tab, ["Back distance", "Back height"]) == "50.0 4.0"
 }
 
 test "each entry goes to its own part of the type that's shown" {

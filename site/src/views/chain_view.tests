@@ -1,6 +1,6 @@
 import test_tabs { css, open_tab }
-import ../pages { drawn, figures, lean, open_plan, open_sample, pinned, pull }
-import ../rules/samples { plain_plan }
+import ../pages { corners, drawn, figures, lean, open_plan, open_sample, pinned, pull, saved }
+import ../rules/samples { mixed_plan, plain_plan }
 
 with test_tabs
 
@@ -14,6 +14,19 @@ test "the chain is drawn at its true angles, with its weight below the hook" {
   expect drawn(tab, "#chain .hook", "cx") is some(x) and drawn(tab, ".plumb circle", "cx") == x
 }
 
+// The cabinets are 50 cm high and 70 cm deep, and 20 cm high and 30 cm deep.
+test "cabinets of different sizes are drawn to one scale" {
+  var plan = mixed_plan()
+  plan.rig.chain.set_pins([0])
+  tab = open_plan(plan)
+  large = corners(tab, "#chain [aria-label='Hinge above cabinet 2'] polygon")
+  small = corners(tab, "#chain .kind-c polygon")
+  centimeter = large[1].minus(large[0]).length() / 50.0
+  sides = [large, small].flat_map(box => [0, 1, 2, 3].map(i => box[(i + 1) % 4].minus(box[i])))
+  expect sides.map(side => (side.length() / centimeter).to_fixed(0)).join(" ")
+    == "50 70 50 70 20 30 20 30"
+}
+
 // The new figures are from `python3 reference/model.py 6 1 2 10`.
 test "a pin on the plate goes in the hinge that's picked" {
   tab = open_sample()
@@ -21,6 +34,7 @@ test "a pin on the plate goes in the hinge that's picked" {
   expect tab.is_visible("Pin between cabinets 3 and 4")
   tab.click(css(".plate button", text: "10°"))
   expect pinned(tab) == "1° 2° 10°"
+  expect tab.texts(css(".plate [aria-pressed=true]")) == ["10°"]
   expect figures(tab) == ["±5.32 dB", "95.6 dB", "78.4 dB", "14.1° down"]
   tab.reload()
   expect pinned(tab) == "1° 2° 10°"
@@ -68,6 +82,17 @@ test "a change in another tab shows here, and can't be undone from here" {
   tab.press_in("Hook", "right")
   open_tab("/").press_in("Hinge above cabinet 2", "right")
   expect pinned(tab) == "0° 2° 5°" and tab.is_disabled("Undo")
+}
+
+test "a drag can't bring back a pin that another tab has removed" {
+  tab = open_sample()
+  pull(tab, "Hinge above cabinet 3", -28.0)
+  other = open_tab("/")
+  other.click("Rigging")
+  other.click("Remove: 10°")
+  expect pinned(tab) == "1° 2° 5°"
+  tab.pointer_up()
+  expect saved(tab).rig.chain.pins == [0, 1, 2, 5, 20] and pinned(tab) == "1° 2° 5°"
 }
 
 test "a touch that the browser takes over for scrolling bends nothing" {

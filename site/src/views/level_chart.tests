@@ -17,4 +17,6 @@ test "pointing at the chart reads off the level there" {
   tab = open_sample()
   tab.point_at(css("#levels"), 254.0, 80.0)
   expect tab.texts(css("#probe")) == ["99.1 dB at 30 m"]
+  tab.point_at(css("#levels"), 383.0, 80.0)
+  expect tab.texts(css("#probe")) == ["85.7 dB at 50 m"]
 }

@@ -1,6 +1,8 @@
 import json
 import test_tabs
-import ../pages { enter, figures, open_sample, pinned, saved }
+import ../pages { enter, figures, open_plan, open_sample, pinned, saved }
+import ../rules/plan { Plan }
+import ../rules/samples { mixed_plan }
 
 with test_tabs
 
@@ -18,6 +20,16 @@ test "a plan that's saved to a file opens as it was" {
   tab.add_file(file.name, "application/json", file.body)
   tab.type("Plan file", "Main left.json")
   expect saved(tab) == before and figures(tab)[0] == "±5.25 dB"
+}
+
+test "the file has the whole of a mixed plan" {
+  var plan = mixed_plan()
+  (plan.title, plan.fence_limit, plan.rig.gain) = (" ", 87.5, -1.5)
+  tab = open_plan(plan)
+  tab.click("Plans")
+  tab.click("Save to a file")
+  file = tab.downloads()[0]
+  expect file.name == "hang.json" and json.try_decode<Plan>(file.text()) == plan
 }
 
 test "opening an example by mistake can be undone" {

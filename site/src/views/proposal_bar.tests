@@ -67,6 +67,32 @@ test "if no curve keeps the fence limit, turning down does" {
   expect tab.is_visible("Just within the limit") and pinned(tab) == "1° 2° 5°"
 }
 
+test "turning down starts from the gain that's set" {
+  var plan = Plan { ..plain_plan([1, 2, 5], hole: 6), fence_limit: 50 }
+  plan.rig.gain = -10
+  tab = open_plan(plan)
+  search(tab)
+  search(tab, button: "Turn down 18.6 dB and retry")
+  plan.rig.gain = -28.6
+  expect saved(tab) == plan
+}
+
+test "a proposal is withdrawn when anything that it was judged by changes" {
+  (topic, field, text) = each(
+    ("Field", "Fence distance", "60"),
+    ("Field", "Gain (dB)", "3"),
+    ("Rigging", "Hook height (m)", "12"),
+    ("Cabinets", "Spread (°)", "20"),
+  )
+
+  tab = open_sample()
+  search(tab)
+  tab.click(topic)
+  expect tab.is_visible("Use these angles")
+  enter(tab, field, text)
+  expect tab.texts(css(".bar button")) == ["Propose angles"] and pinned(tab) == "1° 2° 5°"
+}
+
 test "a proposal is withdrawn when the plan changes, even in another tab" {
   tab = open_sample()
   search(tab)

@@ -1,6 +1,7 @@
 import test_tabs { BrowserTab, css }
 import ../pages { open_plan, open_sample }
 import ../rules/chain { Angle, Degrees }
+import ../rules/field { Mark }
 import ../rules/plan { Plan }
 import ../rules/samples { AnyPlan, mixed_plan, plain_plan }
 
@@ -86,4 +87,13 @@ test "a chain that's too loud or too low is flagged" {
 
   plan.rig.hook_height = 2
   expect open_plan(plan).has_text(css("main .alert"), "The chain reaches the ground.")
+}
+
+// The chain's foot is 7.88 m up, and the ground below it is as high as the barrier's.
+test "the room below the chain is measured from the ground, and not from zero" {
+  var plan = plain_plan([0, 0, 0, 0])
+  plan.field.move(0, Mark(10, 5.3))
+  expect open_plan(plan).count(css("main .alert")) == 0
+  plan.field.move(0, Mark(10, 5.5))
+  expect open_plan(plan).has_text(css("main .alert"), "The chain hangs only 2.4 m above")
 }
