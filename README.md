@@ -4,10 +4,11 @@ Bend a hanging column of loudspeakers one hinge at a time, to even out the sound
 barrier to the back of the field without waking the neighbors. It's a web page with no server,
 written in Stet, whose pages are experimental. It has been tried only in Chromium.
 
-    stet run --watch    # serves the page, and prints its address
-    stet test           # runs the tests, some of them in Chromium
-    stet prove          # proves the claims
-    stet release        # writes the site to site/dist
+    stet run --watch       # serves the page, and prints its address
+    stet test              # runs the tests, some of them in Chromium
+    stet test --scripts    # also opens a file and prints to PDF, which needs Python 3.10
+    stet prove             # proves the claims
+    stet release           # writes the site to site/dist
 
 ## Using it
 
@@ -27,15 +28,31 @@ another. The examples' cabinets are made up.
 
 | Rule | Proved | Only tested |
 |-|-|-|
-| Every hinge uses one of the entered pin angles. | No chain can have a hinge that's off its pins, even one read from a file. Changing the pins leaves just those given, and moves only the hinges whose pin has gone. | Reading the angles that are typed, and drawing them. |
-| The sheet lists each cabinet once, from top to bottom. | It has one row for each cabinet, in order, with that cabinet's type, name and pin. | That the page shows and prints those rows, and their aims and heights. |
-| A proposal replaces the angles only if it's more even and keeps the fence limit. | A proposal is adopted exactly when it fits the rig, its estimated unevenness is lower, and its estimated fence level is within the limit. Only the angles and the hook's hole change, and a refusal changes nothing. | The estimate itself, the search, and that the page's button goes through this rule. |
+| Every hinge uses one of the entered pin angles. | No code can make a chain with a hinge that's off its pins. A bent hinge goes to the nearest pin. Changing the pins leaves just those given, and moves only the hinges whose pin has gone, each to the nearest that's left. Adding or removing a cabinet leaves the rest alone. | Reading the angles that are typed, and drawing them. |
+| The sheet lists each cabinet once, from top to bottom. | Every rig gets one row for each cabinet, in order, with that cabinet's type, name and pin, and the aim and height at which it was worked out to hang. | That the page shows those rows, and that Print puts them on paper, over a page break too. |
+| A proposal replaces the angles only if it's more even and keeps the fence limit. | Using a proposal changes the plan that's handed over for saving exactly when the proposal fits the rig, its estimated unevenness is lower than the saved plan's, and its estimated fence level is within the limit. Only the angles and the hook's hole change. | The estimate, the search, that the button uses the proposal that's shown, and that the browser keeps what it's handed. |
+| Each cabinet counts as its own type. | It hangs at its type's height and depth, from the foot of the one above, turned down by the pin between them. Its sound is worked out from that place and its type's figures. | The weights and the tilt that they give, the trigonometry, and how a spread and a level become loudness. |
 
-The proofs are about calls that return. That the estimate always does is only tested.
+**Checked by the compiler.** `accept` in adviser.stet can save only through `desk.use_proposal`, where
+the proposal rule is proved. The limits in package.stet keep the modules that can see a proposal from
+editing the plan freely. They cover direct use, so a new function in desk.stet needs its own claim.
 
-The tilt, the levels and the drawings are tested against figures worked out by hand, and against a
-second version of the model in reference/model.py. That shares the page's assumptions, and nothing
-has been compared with measurements of real loudspeakers.
+**Checked as the page runs.** A plan from a file or from the browser's storage is refused unless it
+keeps every limit, with each hinge on a pin. A typed number is checked against its limits.
+
+**Where the proofs stop.**
+
+- They're about calls that return. Listing the sheet's rows always does. So does judging a proposal,
+  unless a level isn't a finite number, and that it always is one is only tested.
+- The proposal rule and its claims use the same estimate, so a wrong level would leave them true.
+- The claims on `desk.use_proposal` assume that vars and live values behave as Stet's experimental
+  model of a page says. No claim says what a view draws.
+
+**How the estimate is tested.** The tilt and the levels are compared with figures worked out by hand,
+and with reference/model.py, for chains of one type and of mixed types. Generated chains of 1 to 24
+cabinets are measured for their sizes and balance, and their levels are compared with
+slow_estimate.tests, which also judges what proposals are adopted. All of these share the page's
+assumptions, and nothing has been compared with measurements of real loudspeakers.
 
 ## What the estimate assumes
 
@@ -55,10 +72,13 @@ has been compared with measurements of real loudspeakers.
 - If your angles are over the fence limit, a quieter but less even proposal is still refused. The
   page offers to turn the gain down instead. Changes by hand may break the limit, and the page and
   the sheet then say so.
+- A proposal is judged against the saved plan as it's used. So one that was asked for in the middle
+  of a drag is dropped, with the drag, unless it also improves on that plan.
 - A proposal may move the hook to another hole, unless you untick that. The search tries curves that
   never straighten on the way down, and steers away from aiming over everyone's heads. It may miss
   the best one.
 - A plan holds up to 24 cabinets of three types, 32 pins from 0 to 20°, and 24 points on the ground.
+- In the field for pins a comma separates two of them, though elsewhere it's a decimal point.
 
 ## The code
 
