@@ -49,7 +49,8 @@ pub fn use_proposal(proposal: Proposal) {
       or (is_improvement(next, old @saved) and differs_only_in_pinning(next, old @saved))
   }
 
-  // A proposal like that is always saved, just as it was offered.
+  // Nothing but the proposal can take the plan's place, and one like that always does.
+  claim before save(next) { next == old @saved or proposal.tried_on(old @saved) == next }
   claim if proposal.tried_on(old @saved) is some(tried) and is_improvement(tried, old @saved) {
     any save(next) returned _ { next == tried }
   }
