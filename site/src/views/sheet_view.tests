@@ -97,3 +97,17 @@ test "the room below the chain is measured from the ground, and not from zero" {
   plan.field.move(0, Mark(10, 5.5))
   expect open_plan(plan).has_text(css("main .alert"), "The chain hangs only 2.4 m above")
 }
+
+fn fact(tab: BrowserTab, name: Str) -> Text? {
+  tab.texts(css("dialog .facts dd"))[try tab.texts(css("dialog .facts dt")).find(name)]
+}
+
+// At full gain this hang leaves 78.6 dB at the fence.
+test "a hang that's only within the limit once it's turned down says so on its sheet" {
+  var plan = Plan { ..plain_plan([1, 2, 5], hole: 6), fence_limit: 70 }
+  plan.rig.gain = -8.6
+  tab = open_plan(plan)
+  tab.click("Pinning sheet")
+  expect fact(tab, "At the fence") == "70.0 dB"
+  expect fact(tab, "Gain") == "-8.6 dB"
+}
