@@ -1,8 +1,9 @@
 import test_tabs { BrowserTab, css }
 import ../pages { open_plan, open_sample }
-import ../rules/chain { Angle, Degrees }
+import ../rules/chain { Angle, Chain, Degrees, Kind }
 import ../rules/field { Mark }
 import ../rules/plan { Plan }
+import ../rules/rig { Frame, Gain, HookHeight, Rig, Tenths }
 import ../rules/samples { AnyPlan, mixed_plan, plain_plan }
 
 with test_tabs
@@ -110,4 +111,28 @@ test "a hang that's only within the limit once it's turned down says so on its s
   tab.click("Pinning sheet")
   expect fact(tab, "At the fence") == "70.0 dB"
   expect fact(tab, "Gain") == "-8.6 dB"
+}
+
+fn amount(tab: BrowserTab, name: Str) -> Tenths? { Tenths.read((try fact(tab, name)).cut(' ').0) }
+
+// The crew brings the plan's hardware, and knows nothing else but what's on the sheet.
+fn rigged_from_sheet(tab: BrowserTab, plan: Plan) -> Rig? {
+  (frame, pins) = (plan.rig.frame, plan.rig.chain.pins)
+  kinds = column(tab, 2).filter_map(text => Kind.all.first_where(it => text.starts_with(it.letter)))
+  hinges = column(tab, 3).filter_map(text => Angle.of(try Degrees.read(text.replace("°", ""))))
+  Rig {
+    models: plan.rig.models,
+    chain: Chain.of(pins, kinds, hinges),
+    frame: Frame { ..frame, hole: (try amount(tab, "Hook in hole")).units / 10 },
+    hook_height: try HookHeight.of(try amount(tab, "Hook height")),
+    gain: try Gain.of(amount(tab, "Gain") else 0),
+  }
+}
+
+test "a crew that has only the sheet sets up the rig that was estimated" (sample: AnyPlan) {
+  set_time_limit(5m)
+  plan = sample.plan()
+  tab = open_plan(plan)
+  tab.click("Pinning sheet")
+  expect rigged_from_sheet(tab, plan) == plan.rig
 }
