@@ -2,7 +2,7 @@
 header { display: flex; align-items: start; gap: 8px; }
 hgroup { flex: 1; min-width: 0; overflow-wrap: anywhere; }
 
-.facts { display: grid; grid-template-columns: repeat(4, 1fr); gap: 8px 12px; padding-block: 10px; border-block: 2px solid; }
+.facts { display: grid; grid-template-columns: repeat(5, 1fr); gap: 8px 12px; padding-block: 10px; border-block: 2px solid; }
 dt { font-size: 0.78rem; font-weight: 400; }
 dd { margin: 0; font-weight: 650; }
 

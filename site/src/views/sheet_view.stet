@@ -46,7 +46,7 @@ view Sheet(children: view()) {
   <div class="body"><Rows/><Picture/></div>
   <p class="muted small-print">
     "Each pin joins its cabinet to the one above. Heights are to the middle of each face. "
-    "Levels are estimates. No load limit has been checked, so follow the maker's manual."
+    "Levels are estimates at this gain. No load limit has been checked, so follow the maker's manual."
   </p>
 }
 
@@ -59,6 +59,7 @@ view Facts() {
     <div><dt>"Frame tilt"</dt><dd>{words.aim(desk.hang.tilt)}</dd></div>
     <div><dt>"Load on the hook"</dt><dd>"{@rig.weight()} kg"</dd></div>
     <div><dt>"Lowest corner"</dt><dd>"{desk.hang.lowest().to_fixed(2)} m"</dd></div>
+    <div><dt>"Gain"</dt><dd>"{@rig.gain} dB"</dd></div>
     <div>
       <dt>"In the field"</dt>
       <dd>"{desk.coverage.average.to_fixed(1)} ±{desk.coverage.unevenness} dB"</dd>

@@ -25,7 +25,7 @@ test "the sheet has the reference's figures, from top to bottom" {
   expect column(tab, 5) == ["9.57 m", "9.18 m", "8.80 m", "8.42 m"]
   facts = tab.texts(css(".facts dd"))
   expect facts[..5] == ["6 from the front", "10.0 m", "14.2° down", "250.0 kg", "8.23 m"]
-  expect facts[5..] == ["95.6 ±5.25 dB", "78.6 dB", "100.0 dB"]
+  expect facts[5..] == ["0.0 dB", "95.6 ±5.25 dB", "78.6 dB", "100.0 dB"]
   expect tab.texts(css("dialog .tag text")) == ["1°", "2°", "5°"]
   expect tab.count(css(".alert")) == 0
 }
@@ -39,7 +39,7 @@ test "the sheet of a mixed chain has the reference's figures" {
   expect column(tab, 5) == ["9.67 m", "9.25 m", "8.75 m", "8.41 m", "8.15 m"]
   facts = tab.texts(css(".facts dd"))
   expect facts[..5] == ["5 from the front", "10.0 m", "4.6° down", "315.0 kg", "7.99 m"]
-  expect facts[5..] == ["96.4 ±0.93 dB", "86.7 dB", "100.0 dB"]
+  expect facts[5..] == ["0.0 dB", "96.4 ±0.93 dB", "86.7 dB", "100.0 dB"]
 }
 
 test "any chain's sheet shows each cabinet once, with exactly its pin" (sample: AnyPlan) {
