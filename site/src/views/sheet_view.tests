@@ -136,3 +136,12 @@ test "a crew that has only the sheet sets up the rig that was estimated" (sample
   tab.click("Pinning sheet")
   expect rigged_from_sheet(tab, plan) == plan.rig
 }
+
+test "the sheet's heights are above the ground that the crew stands on" {
+  var plan = plain_plan([0, 0])
+  plan.field.move(0, Mark(10, 3))
+  tab = open_plan(plan)
+  tab.click("Pinning sheet")
+  expect fact(tab, "Hook height") == "7.0 m" and fact(tab, "Lowest corner") == "5.68 m"
+  expect column(tab, 5) == ["6.68 m", "6.28 m", "5.88 m"]
+}
