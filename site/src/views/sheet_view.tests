@@ -115,7 +115,8 @@ test "a hang that's only within the limit once it's turned down says so on its s
 
 fn amount(tab: BrowserTab, name: Str) -> Tenths? { Tenths.read((try fact(tab, name)).cut(' ').0) }
 
-// The crew brings the plan's hardware, and knows nothing else but what's on the sheet.
+// The crew brings the plan's hardware, and knows nothing else but what's on the sheet. It
+// measures up from the ground below the hook, which is level with the barrier.
 fn rigged_from_sheet(tab: BrowserTab, plan: Plan) -> Rig? {
   (frame, pins) = (plan.rig.frame, plan.rig.chain.pins)
   kinds = column(tab, 2).filter_map(text => Kind.all.first_where(it => text.starts_with(it.letter)))
@@ -124,7 +125,7 @@ fn rigged_from_sheet(tab: BrowserTab, plan: Plan) -> Rig? {
     models: plan.rig.models,
     chain: Chain.of(pins, kinds, hinges),
     frame: Frame { ..frame, hole: (try amount(tab, "Hook in hole")).units / 10 },
-    hook_height: try HookHeight.of(try amount(tab, "Hook height")),
+    hook_height: try HookHeight.of(plan.field.barrier().height + (try amount(tab, "Hook height"))),
     gain: try Gain.of(amount(tab, "Gain") else 0),
   }
 }
@@ -144,4 +145,23 @@ test "the sheet's heights are above the ground that the crew stands on" {
   tab.click("Pinning sheet")
   expect fact(tab, "Hook height") == "7.0 m" and fact(tab, "Lowest corner") == "5.68 m"
   expect column(tab, 5) == ["6.68 m", "6.28 m", "5.88 m"]
+}
+
+type Lift = Tenths where -8 <= it <= 30
+
+test "the sheet is the same wherever the drawing has its zero" (lift: Lift) {
+  set_time_limit(5m)
+  var lifted = mixed_plan()
+  lifted.rig.hook_height += lift
+  for i, mark in mixed_plan().field.marks {
+    lifted.field.move(i, Mark(mark.distance, mark.height + lift))
+  }
+
+  expect sheet_of(lifted) == sheet_of(mixed_plan())
+}
+
+fn sheet_of(plan: Plan) -> List<Text> {
+  tab = open_plan(plan)
+  tab.click("Pinning sheet")
+  tab.texts(css("dialog .facts dd, dialog tbody tr"))
 }
