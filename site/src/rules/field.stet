@@ -11,7 +11,8 @@ pub const ear_height = 1.7
 pub type Distance = Tenths where 1 <= it <= 2000, "Enter a distance from 1 to 2,000 m."
 pub type Height = Tenths where -50 <= it <= 100, "Enter a height from -50 to 100 m."
 
-// A place on the ground, measured from the spot below the hook.
+// A place on the ground. Its distance is from the spot below the hook, and its height is from the
+// drawing's zero, as the hook's is.
 pub data Mark is Json { distance: Distance, height: Height }
 
 pub fn Mark.new(distance: Distance, height: Height) -> Mark { Mark { distance, height } }
@@ -60,6 +61,8 @@ pub fn Field.ground_at(self, distance: F64) -> F64 {
   if next == 0 { return F64(@barrier().height) }
   @marks[next - 1].point().height_toward(@marks[next].point(), distance)
 }
+
+pub fn Field.ground_below_hook(self) -> Height { @barrier().height }
 
 pub fn Field.ear_at(self, distance: F64) -> Point {
   Point(distance, @ground_at(distance) + ear_height)

@@ -20,7 +20,7 @@ type Trial { plan: Plan, is_too_loud: Bool, cost: F64 }
 fn Trial.new(take plan: Plan) -> Trial {
   (coverage, hang) = (Coverage.of(plan), Hang.of(plan.rig))
   excess = max(F64(coverage.fence - plan.fence_limit), 0.0)
-  buried = max(plan.field.ground_at(0.0) - hang.lowest(), 0.0)
+  buried = max(-plan.clearance(), 0.0)
   cost = F64(coverage.unevenness) + excess + overshoot(plan, hang) + 10.0 * buried
   Trial { plan, is_too_loud: excess > 0.0, cost }
 }

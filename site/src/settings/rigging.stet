@@ -30,6 +30,11 @@ pub view Rigging() {
       </select>
     </label>
   </div>
+  if desk.plan.field.ground_below_hook() != 0 {
+    <p class="hint">
+      "That's {desk.plan.hook_above_ground()} m above the ground, which is level with the barrier."
+    </p>
+  }
   <h3>"Frame"</h3>
   <div class="entries">
     <Entry

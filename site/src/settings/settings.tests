@@ -152,3 +152,12 @@ test "the fence is still listed when the field has all the points that it can" {
   for _ in 0..20 { tab.click("Add a point") }
   expect tab.is_disabled("Add a point") and tab.value("Fence distance") == "100.0"
 }
+
+test "the hook's height is also given above the ground, where that isn't at zero" {
+  var plan = plain_plan([1, 2, 5])
+  plan.field.move(0, Mark(10, -1.5))
+  tab = open_plan(plan)
+  tab.click("Rigging")
+  expect tab.value("Hook height (m)") == "10.0"
+  expect tab.is_visible("That's 11.5 m above the ground, which is level with the barrier.")
+}

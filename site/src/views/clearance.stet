@@ -1,11 +1,10 @@
 // The warning for a chain that hangs too low over the ground below its hook.
 import ../desk
-import ../rules/hang { Hang }
 
 const headroom = 2.5
 
 // This goes by the saved plan, so that it can't push a drawing down in the middle of a drag.
-live clearance = Hang.of(desk.saved.rig).lowest() - desk.saved.field.ground_at(0.0)
+live clearance = desk.saved.clearance()
 
 pub view ClearanceWarning() {
   if @clearance >= headroom { return }

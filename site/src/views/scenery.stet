@@ -29,7 +29,7 @@ pub view Distances(y: F64) {
 
 pub view Tower() {
   live hook = stage.plot.place(desk.hang.hook)
-  live foot = stage.plot.y.place(desk.plan.field.ground_at(0.0))
+  live foot = stage.plot.y.place(F64(desk.plan.field.ground_below_hook()))
 
   <path class="tower" d="M {@hook.x - 15.0} {@foot} V {@hook.y - 9.0} h 15 v 9"/>
   for i, cabinet in desk.hang.cabinets key i {

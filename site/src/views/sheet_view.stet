@@ -45,7 +45,8 @@ view Sheet(children: view()) {
   <Facts/>
   <div class="body"><Rows/><Picture/></div>
   <p class="muted small-print">
-    "Each pin joins its cabinet to the one above. Heights are to the middle of each face. "
+    "Each pin joins its cabinet to the one above. "
+    "Heights are from the ground below the hook, and a cabinet's is to the middle of its face. "
     "Levels are estimates at this gain. No load limit has been checked, so follow the maker's manual."
   </p>
 }
@@ -55,10 +56,10 @@ view Facts() {
 
   <dl class="facts">
     <div><dt>"Hook in hole"</dt><dd>"{@rig.frame.hole} from the front"</dd></div>
-    <div><dt>"Hook height"</dt><dd>"{@rig.hook_height} m"</dd></div>
+    <div><dt>"Hook height"</dt><dd>"{desk.plan.hook_above_ground()} m"</dd></div>
     <div><dt>"Frame tilt"</dt><dd>{words.aim(desk.hang.tilt)}</dd></div>
     <div><dt>"Load on the hook"</dt><dd>"{@rig.weight()} kg"</dd></div>
-    <div><dt>"Lowest corner"</dt><dd>"{desk.hang.lowest().to_fixed(2)} m"</dd></div>
+    <div><dt>"Lowest corner"</dt><dd>"{desk.plan.clearance().to_fixed(2)} m"</dd></div>
     <div><dt>"Gain"</dt><dd>"{@rig.gain} dB"</dd></div>
     <div>
       <dt>"In the field"</dt>
@@ -70,7 +71,7 @@ view Facts() {
 }
 
 view Rows() {
-  live table = data_table.table(sheet.rows(desk.plan.rig), row => "{row.number}", columns)
+  live table = data_table.table(sheet.rows(desk.plan), row => "{row.number}", columns)
 
   <data_table.Table table={@table} label="Cabinets from top to bottom" class="rows" cards={false}>
     view cell(row, column) { <Cell row={row} column={column}/> }

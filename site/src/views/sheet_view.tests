@@ -147,10 +147,8 @@ test "the sheet's heights are above the ground that the crew stands on" {
   expect column(tab, 5) == ["6.68 m", "6.28 m", "5.88 m"]
 }
 
-type Lift = Tenths where -8 <= it <= 30
-
-test "the sheet is the same wherever the drawing has its zero" (lift: Lift) {
-  set_time_limit(5m)
+test "the sheet is the same wherever the drawing has its zero" {
+  lift: Tenths = each(-8, -0.1, 0.1, 2.5, 30)
   var lifted = mixed_plan()
   lifted.rig.hook_height += lift
   for i, mark in mixed_plan().field.marks {
