@@ -163,3 +163,15 @@ fn sheet_of(plan: Plan) -> List<Text> {
   tab.click("Pinning sheet")
   tab.texts(css("dialog .facts dd, dialog tbody tr"))
 }
+
+// An A4 page has about 700 pixels between its margins.
+test "a long part number doesn't push the pins out of their column" {
+  var plan = plain_plan([1, 2, 5])
+  plan.rig.models[0].name = "LongThrow_2x12in_120deg_Touring_WeatherResistant_Mk2_Black"
+  tab = open_plan(plan)
+  tab.resize(700, 1000)
+  tab.set_printing(true)
+  pins = tab.bounding_boxes(css(".pinning-sheet tbody td:nth-child(3)"))
+  picture = tab.bounding_box(css(".pinning-sheet svg.drawing"))
+  expect pins.size == 4 and pins.all(pin => pin.x + pin.width <= picture.x)
+}
