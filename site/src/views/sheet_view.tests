@@ -1,3 +1,4 @@
+import json
 import test_tabs { BrowserTab, css }
 import ../pages { open_plan, open_sample }
 import ../rules/chain { Angle, Chain, Degrees, Kind }
@@ -174,4 +175,26 @@ test "a long part number doesn't push the pins out of their column" {
   pins = tab.bounding_boxes(css(".pinning-sheet tbody td:nth-child(3)"))
   picture = tab.bounding_box(css(".pinning-sheet svg.drawing"))
   expect pins.size == 4 and pins.all(pin => pin.x + pin.width <= picture.x)
+}
+
+test "whatever is typed, the whole sheet fits the paper, a phone and a desk's screen" {
+  set_time_limit(2m)
+  (width, is_printing) = each((700, true), (360, false), (1280, false))
+  tab = open_sample()
+  tab.resize(width, 1000)
+  tab.click("Pinning sheet")
+  tab.set_printing(is_printing)
+  for word in ["", "W", "Wide ", "音", "W".repeat(12), "W".repeat(100)] {
+    var plan = plain_plan([19.99, 19.99, 19.99], hole: 1)
+    plan.rig.chain.set_pins([19.99])
+    (plan.title, plan.rig.models[0].name) = (word.repeat(3), word.repeat(3))
+    tab.store(:local, "plan", json.encode(plan))
+
+    sheet = tab.bounding_box(css("dialog"))
+    picture = tab.bounding_box(css("dialog svg.drawing"))
+    expect sheet.x >= 0.0 and sheet.x + sheet.width <= F64(width)
+    for box in tab.bounding_boxes(css("dialog :is(h2, dd, td)")) {
+      expect box.x + box.width <= sheet.x + sheet.width and not box.overlaps(picture)
+    }
+  }
 }
