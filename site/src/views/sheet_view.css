@@ -9,6 +9,7 @@ dd { margin: 0; font-weight: 650; }
 .body { display: grid; grid-template-columns: minmax(0, 5fr) minmax(0, 2fr); align-items: start; gap: 16px; }
 .rows { --row-background: white; }
 .rows :global(:is(th, td)) { height: auto; min-width: 0; padding: 4px 6px; }
+.rows :global(td.wrap) { overflow-wrap: anywhere; }
 b { font-size: 1.1em; }
 .tick-box { display: block; width: 15px; height: 15px; margin-left: 8px; border: 1.5px solid; border-radius: 3px; }
 .small-print { font-size: 0.78rem; }
