@@ -1,6 +1,6 @@
 import test_tabs { BrowserTab, css }
 import ../pages { enter, figures, open_plan, open_sample, pinned, saved }
-import ../rules/chain { Degrees }
+import ../rules/chain { Angle, Degrees }
 import ../rules/field { Mark }
 import ../rules/rig { Frame, Model }
 import ../rules/samples { mixed_plan, plain_plan }
@@ -100,6 +100,22 @@ test "a pin is taken as it's typed or not at all, and a comma separates two" {
 
   expect saved(tab).rig.chain.pins == [0, 0.25, 1, 2, 3, 4, 5, 10, 12.5, 19.99, 20]
   expect saved(tab).rig.chain.hinges == [1, 2, 5]
+}
+
+fn pins_after_typing(typed: Str) -> List<Angle> {
+  tab = open_sample()
+  tab.click("Rigging")
+  tab.type("Pin angles", typed)
+  tab.press("enter")
+  saved(tab).rig.chain.pins
+}
+
+test "typing a pin that's already there adds no other" {
+  expect pins_after_typing("1") == [0, 1, 2, 5, 10, 20]
+}
+
+test "a comma in a pin is a decimal point, as it is in every other field" {
+  expect pins_after_typing("7,5") == [0, 1, 2, 5, 7.5, 10, 20]
 }
 
 test "a thirty-second pin is taken, and a thirty-third is turned down" {
