@@ -1,5 +1,6 @@
 import test_tabs { BrowserTab, css }
 import ../pages { enter, figures, open_plan, open_sample, pinned, saved }
+import ../words
 import ../rules/chain { Angle, Degrees }
 import ../rules/field { Mark }
 import ../rules/rig { Frame, Model }
@@ -116,6 +117,42 @@ test "typing a pin that's already there adds no other" {
 
 test "a comma in a pin is a decimal point, as it is in every other field" {
   expect pins_after_typing("7,5") == [0, 1, 2, 5, 7.5, 10, 20]
+}
+
+// Quarters of a degree are what the field suggests, so they're the likeliest to be mixed up.
+type Quarters = Int where 0 <= it <= 80
+
+test "the pins are just those that were typed, however they're spelled" (
+  entries: [(Quarters, Spelling, Ending); 6],
+) {
+  set_time_limit(5m)
+  tab = open_sample()
+  tab.click("Rigging")
+  var expected = saved(tab).rig.chain.pins
+  for (quarters, spelling, ending) in entries {
+    pin = Degrees.units(25 * quarters)
+    tab.type("Pin angles", spelling.of(pin))
+    for key in ending.keys.words() { tab.press(key) }
+    if not expected.has(pin) { expected.push(pin) }
+    expect saved(tab).rig.chain.pins == expected.sorted()
+  }
+}
+
+type Spelling = plain | with_comma | with_sign | padded
+
+fn Spelling.of(self, pin: Angle) -> Text {
+  match self {
+    :plain => words.pin(pin).replace("°", "")
+    :with_comma => words.pin(pin).replace("°", "").replace(".", ",")
+    :with_sign => words.pin(pin)
+    :padded => " {pin} "
+  }
+}
+
+table Ending | keys: Str {
+  once       | "enter"
+  twice      | "enter enter"
+  leaving    | "tab"
 }
 
 test "a thirty-second pin is taken, and a thirty-third is turned down" {
