@@ -78,7 +78,7 @@ assumptions, and nothing has been compared with measurements of real loudspeaker
   never straighten on the way down, and steers away from aiming over everyone's heads. It may miss
   the best one.
 - A plan holds up to 24 cabinets of three types, 32 pins from 0 to 20°, and 24 points on the ground.
-- In the field for pins a comma separates two of them, though elsewhere it's a decimal point.
+- A comma in a number is a decimal point, so 7,5 is one pin. To type several, put spaces between.
 
 ## The code
 

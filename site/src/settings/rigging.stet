@@ -60,14 +60,31 @@ pub view Rigging() {
 
 fn option_for(pin: Angle) -> Option { Option { value: words.pin(pin), label: words.pin(pin) } }
 
-fn angle_of(option: Option) -> Angle? {
-  Angle.of(try Degrees.read(option.value.replace("°", "").trim()))
+// A space, a semicolon or a degree sign ends a pin. A comma inside one is a decimal point, as it is
+// in the other fields. Returns none unless every word is an angle.
+fn read_pins(text: Str) -> List<Angle>? {
+  var pins = List<Angle>()
+  spaced = text.replace("°,", " ").replace("°", " ").replace(", ", " ").replace(";", " ")
+  for word in spaced.words() {
+    pins.push(try Angle.of(try Degrees.read(word.replace(",", "."))))
+  }
+
+  pins
+}
+
+// What's typed comes first, since that's the option that Enter takes.
+fn options_for(typed: Str) -> List<Option> {
+  common = common_pins.map(option_for)
+  if typed.is_blank() { return common }
+  label = read_pins(typed).map(pins => pins.map(pin => words.pin(pin)).join(" ")) else typed
+  [Option { value: typed, label }]
+    + common.filter(it => it.label.starts_with(typed) and it.label != label)
 }
 
 // Returns what to tell the person, if anything.
 fn choose_pins(chosen: [Option]) -> Text? {
-  pins = chosen.filter_map(angle_of)
-  if pins.size < chosen.size { return "A pin is an angle from 0 to 20°, such as 2 or 0.25." }
+  pins = read_pins(chosen.map(it => it.value).join(" "))
+    else return "A pin is an angle from 0 to 20°, such as 2 or 0.25."
   if pins.is_empty() or pins.size > max_pins { return "Keep from 1 to {max_pins} pins." }
 
   moved = desk.saved.rig.chain.hinges.count(hinge => not pins.has(hinge))
@@ -78,16 +95,31 @@ fn choose_pins(chosen: [Option]) -> Text? {
 
 view Pins() {
   var typed = ""
-  live offered = common_pins.map(option_for).filter(option => option.label.starts_with(@typed))
+  var times_left = 0
+  live chosen = desk.plan.rig.chain.pins.map(option_for)
 
+  fn choose(options: [Option]) {
+    if choose_pins(options) is some(news) { toasts.show(news, kind: :warning) }
+  }
+
+  // Leaving the field enters what's in it, and a new key then empties it.
+  fn leave() {
+    if @typed.is_blank() { return }
+    choose(@chosen + options_for(@typed)[..1])
+    @typed = ""
+    @times_left += 1
+  }
+
+  // `allows_custom` would end a pin at its decimal comma.
   <MultiSelect
+    key={@times_left}
     aria-label="Pin angles"
     placeholder="Add…"
-    chosen={desk.plan.rig.chain.pins.map(option_for)}
-    options={@offered}
-    allows_custom={true}
+    chosen={@chosen}
+    options={options_for(@typed)}
     on.search={@typed = value}
-    on.change={if choose_pins(value) is some(news) { toasts.show(news, kind: :warning) }}
+    on.change={choose(value)}
+    on.blur={leave()}
   />
   <p class="hint">
     "Every hinge uses one of these. To add one, type it as in 1.5, and press Enter."

@@ -91,10 +91,10 @@ test "a pin is added once, in order, and only if it's an angle" {
   expect tab.screen().contains("A pin is an angle from 0 to 20°")
 }
 
-test "a pin is taken as it's typed or not at all, and a comma separates two" {
+test "a pin is taken as it's typed or not at all" {
   tab = open_sample()
   tab.click("Rigging")
-  for typed in ["3.256", ".25", "12.5°", "19.99", "20.01", "3,4"] {
+  for typed in ["3.256", ".25", "12.5°", "19.99", "20.01", "3, 4", "6,7,8"] {
     tab.type("Pin angles", typed)
     tab.press("enter")
   }
@@ -119,22 +119,38 @@ test "a comma in a pin is a decimal point, as it is in every other field" {
   expect pins_after_typing("7,5") == [0, 1, 2, 5, 7.5, 10, 20]
 }
 
-// Quarters of a degree are what the field suggests, so they're the likeliest to be mixed up.
-type Quarters = Int where 0 <= it <= 80
+test "several pins can be typed at once" {
+  expect pins_after_typing(each("3 7,5", "3, 7.5", "3;7,5", "3°,7.5°"))
+    == [0, 1, 2, 3, 5, 7.5, 10, 20]
+}
 
-test "the pins are just those that were typed, however they're spelled" (
-  entries: [(Quarters, Spelling, Ending); 6],
-) {
-  set_time_limit(5m)
+test "a suggested pin can be picked, and leaving the field empties it" {
   tab = open_sample()
   tab.click("Rigging")
-  var expected = saved(tab).rig.chain.pins
-  for (quarters, spelling, ending) in entries {
-    pin = Degrees.units(25 * quarters)
+  tab.type("Pin angles", "7")
+  expect tab.texts(css("[role=option]")) == ["7°", "7.5°"]
+  tab.click(css("[role=option]", text: "7.5°"))
+  enter(tab, "Pin angles", "3")
+  expect saved(tab).rig.chain.pins == [0, 1, 2, 3, 5, 7.5, 10, 20]
+  expect tab.value("Pin angles") == "" and tab.is_focused("Hook height (m)")
+}
+
+// Quarters of a degree are what the field suggests, so they're the likeliest to be mixed up. Each
+// is typed twice, and a short chain is quick to draw.
+test "the pins are just those that were typed, however they're spelled" {
+  set_time_limit(5m)
+  (spelling, from) = (each(Spelling.plain, :with_comma, :with_sign, :padded), each(0, 27, 54))
+  var plan = plain_plan([])
+  plan.rig.chain.set_pins([0])
+  tab = open_plan(plan)
+  tab.click("Rigging")
+  var expected = plan.rig.chain.pins
+  for turn in 0..54 {
+    pin = Degrees.units(25 * (from + turn / 2))
     tab.type("Pin angles", spelling.of(pin))
-    for key in ending.keys.words() { tab.press(key) }
+    for key in ["enter", "enter enter", "tab"][turn % 3].words() { tab.press(key) }
     if not expected.has(pin) { expected.push(pin) }
-    expect saved(tab).rig.chain.pins == expected.sorted()
+    expect saved(tab).rig.chain.pins == expected
   }
 }
 
@@ -147,12 +163,6 @@ fn Spelling.of(self, pin: Angle) -> Text {
     :with_sign => words.pin(pin)
     :padded => " {pin} "
   }
-}
-
-table Ending | keys: Str {
-  once       | "enter"
-  twice      | "enter enter"
-  leaving    | "tab"
 }
 
 test "a thirty-second pin is taken, and a thirty-third is turned down" {
