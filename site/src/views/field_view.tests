@@ -1,7 +1,8 @@
 // In the sample's drawing, x is 62 + 6.418 × the distance, and y is 298 − 17.33 × (the height +
 // 1.2).
 import test_tabs { BrowserTab, css }
-import ../pages { drawn, figures, open_sample }
+import ../pages { drawn, figures, open_sample, saved }
+import ../rules/field { Mark }
 
 with test_tabs
 
@@ -62,4 +63,15 @@ test "a second finger doesn't take over a drag, and a canceled touch is dropped"
   expect ground(tab) == "126.2,277.2 254.5,207.9 382.9,207.9 703.8,242.6"
   tab.cancel_touch()
   expect ground(tab) == first_ground and tab.is_disabled("Undo")
+}
+
+test "a height that's entered in the middle of a stroke goes to the point that it's beside" {
+  tab = open_sample()
+  tab.click("Field")
+  tab.point_at(css("#field"), 150.0, 200.0)
+  tab.pointer_down()
+  for (x, y) in [(190.0, 240.0), (230.0, 200.0)] { tab.point_at(css("#field"), x, y) }
+  tab.focus("Fence height")
+  for key in ["ctrl+a", "7", "enter"] { tab.press(key) }
+  expect saved(tab).field.fence() == Mark(100, 7)
 }

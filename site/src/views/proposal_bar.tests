@@ -142,3 +142,12 @@ test "a proposal for a draft isn't used if it's less even than the plan that's s
   expect use_proposal_while_dragging(tab)[1].starts_with("20° 20° 20° on hole 6")
   expect saved(tab) == plan and pinned(tab) == "0° 0° 20°" and tab.is_disabled("Undo")
 }
+
+// The drag moves the hook to hole 6, where this is the best curve.
+test "a proposal that's offered in the middle of a drag is used when its button is pressed" {
+  tab = open_plan(plain_plan([0, 0, 20], hole: 4))
+  tab.click("May move the hook")
+  pull(tab, css("#chain .hook"), -28.0)
+  expect use_proposal_while_dragging(tab)[1].starts_with("20° 20° 20° on hole 6")
+  expect pinned(tab) == "20° 20° 20°" and tab.is_visible("Hole 6")
+}
