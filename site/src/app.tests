@@ -1,5 +1,5 @@
 import test_tabs { css }
-import ./pages { figures, open_plan, open_sample, pinned }
+import ./pages { figures, open_plan, open_sample, pinned, pull, saved }
 import ./rules/plan { Plan }
 import ./rules/samples { plain_plan }
 
@@ -60,4 +60,53 @@ test "the page fits a phone, and its figures stay in sight" {
 
   tab.click("Add a cabinet")
   expect tab.bounding_box(css("#field")).y < 0.0 and tab.bounding_box(css(".figures")).y == 0.0
+}
+
+// Bends the chain or redraws the slope, uses a control by its keys, and returns the plan that's
+// saved. Then it does the same for each of two steps back.
+fn history_after(
+  part: Str,
+  topic: Str,
+  control: Str,
+  keys: Str,
+  lets_go_first: Bool,
+) -> List<Plan> {
+  tab = open_sample()
+  tab.click(topic)
+  if part == "slope" {
+    tab.point_at(css("#field"), 150.0, 200.0)
+    tab.pointer_down()
+    for (x, y) in [(190.0, 240.0), (230.0, 200.0)] { tab.point_at(css("#field"), x, y) }
+  } else {
+    pull(tab, part, -28.0)
+  }
+
+  if lets_go_first { tab.pointer_up() }
+  tab.focus(control)
+  for key in keys.words() { tab.press(key) }
+  if not lets_go_first { tab.pointer_up() }
+
+  var plans: List<Plan> = [saved(tab)]
+  for _ in 0..2 {
+    tab.press_in("Hook", "ctrl+z")
+    plans.push(saved(tab))
+  }
+
+  tab.close()
+  plans
+}
+
+test "a control does the same in the middle of a drag as it does once that's over" {
+  set_time_limit(2m)
+  part = each("slope", "Hinge above cabinet 4")
+  (topic, control, keys) = each(
+    ("Cabinets", "Add a cabinet", "enter"),
+    ("Cabinets", "Tail", "right"),
+    ("Rigging", "Remove: 5°", "enter"),
+    ("Field", "Remove Point 1", "enter"),
+    ("Field", "Back distance", "ctrl+a 6 0 enter"),
+  )
+
+  expect history_after(part, topic, control, keys, false)
+    == history_after(part, topic, control, keys, true)
 }

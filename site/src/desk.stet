@@ -42,16 +42,17 @@ pub fn set_gain(gain: Gain) { change(plan => plan.rig.gain = gain) }
 
 // This is the only way from a proposal into the plan.
 pub fn use_proposal(proposal: Proposal) {
-  // What's saved is the plan as it was, or a more even pinning of it that keeps the fence limit.
+  // What's saved is the plan on the screen, or a more even pinning of it that keeps the fence
+  // limit.
   claim never uses Storage except [save]
   claim before save(next) {
-    next == old @saved
-      or (is_improvement(next, old @saved) and differs_only_in_pinning(next, old @saved))
+    next == old @plan
+      or (is_improvement(next, old @plan) and differs_only_in_pinning(next, old @plan))
   }
 
   // Nothing but the proposal can take the plan's place, and one like that always does.
-  claim before save(next) { next == old @saved or proposal.tried_on(old @saved) == next }
-  claim if proposal.tried_on(old @saved) is some(tried) and is_improvement(tried, old @saved) {
+  claim before save(next) { next == old @plan or proposal.tried_on(old @plan) == next }
+  claim if proposal.tried_on(old @plan) is some(tried) and is_improvement(tried, old @plan) {
     any save(next) returned _ { next == tried }
   }
 
