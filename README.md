@@ -30,7 +30,7 @@ another. The examples' cabinets are made up.
 |-|-|-|
 | Every hinge uses one of the entered pin angles. | No code can make a chain with a hinge that's off its pins. A bent hinge goes to the nearest pin. Changing the pins leaves just those given, and moves only the hinges whose pin has gone, each to the nearest that's left. Adding or removing a cabinet leaves the rest alone. | Reading the angles that are typed, and drawing them. |
 | The sheet lists each cabinet once, from top to bottom. | Every rig gets one row for each cabinet, in order, with that cabinet's type, name and pin, and the aim and height at which it was worked out to hang. | That the page shows those rows, and that Print puts them on paper, over a page break too. |
-| A proposal replaces the angles only if it's more even and keeps the fence limit. | Using a proposal changes the plan that's handed over for saving exactly when the proposal fits the rig, its estimated unevenness is lower than the saved plan's, and its estimated fence level is within the limit. Only the angles and the hook's hole change. | The estimate, the search, that the button uses the proposal that's shown, and that the browser keeps what it's handed. |
+| A proposal replaces the angles only if it's more even and keeps the fence limit. | Using a proposal changes the plan that's handed over for saving exactly when the proposal fits the rig, its estimated unevenness is lower than that of the plan on the screen, and its estimated fence level is within the limit. Only the angles and the hook's hole change. | The estimate, the search, that the button uses the proposal that's shown, and that the browser keeps what it's handed. |
 | Each cabinet counts as its own type. | It hangs at its type's height and depth, from the foot of the one above, turned down by the pin between them. Its sound is worked out from that place and its type's figures. | The weights and the tilt that they give, the trigonometry, and how a spread and a level become loudness. |
 
 **Checked by the compiler.** `accept` in adviser.stet can save only through `desk.use_proposal`, where
@@ -72,8 +72,7 @@ assumptions, and nothing has been compared with measurements of real loudspeaker
 - If your angles are over the fence limit, a quieter but less even proposal is still refused. The
   page offers to turn the gain down instead. Changes by hand may break the limit, and the page and
   the sheet then say so.
-- A proposal is judged against the saved plan as it's used. So one that was asked for in the middle
-  of a drag is dropped, with the drag, unless it also improves on that plan.
+- A change in the middle of a drag, by a key or a second finger, ends the drag and keeps it.
 - A proposal may move the hook to another hole, unless you untick that. The search tries curves that
   never straighten on the way down, and steers away from aiming over everyone's heads. It may miss
   the best one.

@@ -31,9 +31,11 @@ fn start_afresh() {
   @drag = none
 }
 
-// Makes a change as one step that can be undone. It ends any drag.
+// Changes the plan on the screen, as one step that can be undone. Any drag ends first, as a step of
+// its own.
 pub fn change(make_change: fn(edit Plan)) {
-  var next = copy @saved
+  var next = copy @plan
+  if next != @saved { @history.record(@saved) }
   @history.change(edit next, make_change)
   save(next)
 }
@@ -94,9 +96,9 @@ pub fn drag_to(event: PointerEvent, make_change: fn(edit Plan)) {
 }
 
 pub fn end_drag(event: PointerEvent) {
-  if not is_dragging(event) { return }
-  draft = copy @plan
-  change(plan => plan = draft)
+  if is_dragging(event) {
+    change(_ => {})
+  }
 }
 
 pub fn cancel_drag() { @drag = none }

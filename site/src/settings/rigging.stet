@@ -87,7 +87,7 @@ fn choose_pins(chosen: [Option]) -> Text? {
     else return "A pin is an angle from 0 to 20°, such as 2 or 0.25."
   if pins.is_empty() or pins.size > max_pins { return "Keep from 1 to {max_pins} pins." }
 
-  moved = desk.saved.rig.chain.hinges.count(hinge => not pins.has(hinge))
+  moved = desk.plan.rig.chain.hinges.count(hinge => not pins.has(hinge))
   set(it => it.chain.set_pins(pins))
   if moved == 0 { return none }
   "{moved.with_noun("hinge", "hinges")} moved to the nearest pin that's left."

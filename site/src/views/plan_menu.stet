@@ -43,14 +43,14 @@ pub view PlanMenu() {
 }
 
 fn start_from(other: Plan) {
-  if other == desk.saved { return }
+  if other == desk.plan { return }
   desk.change(plan => plan = copy other)
   toasts.show("Opened “{other.title}”. Undo brings back the plan that you had.")
 }
 
 fn download() {
-  name: Text = if desk.saved.title.is_blank() { "hang" } else { desk.saved.title.trim() }
-  Files.download(Files.from_bytes("{name}.json", "application/json", json.encode(desk.saved)))
+  name: Text = if desk.plan.title.is_blank() { "hang" } else { desk.plan.title.trim() }
+  Files.download(Files.from_bytes("{name}.json", "application/json", json.encode(desk.plan)))
 }
 
 action open(file: File) {

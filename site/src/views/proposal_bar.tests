@@ -110,37 +110,25 @@ test "a search ends without a proposal if it's stopped, or if the chain changes"
   expect tab.texts(css(".bar button")) == ["Propose angles"]
 }
 
-// The keys still work during a drag, so a search can start from a draft that's never saved. That's
-// how a proposal that the rule refuses can come to have a button. This presses it, and returns what
-// was offered.
-fn use_proposal_while_dragging(tab: BrowserTab) -> List<Text> {
+// The keys still work during a drag, so a search can start from its draft.
+fn search_while_dragging(tab: BrowserTab) {
   tab.press_in("Propose angles", "enter")
   expect becomes_true(10s, () => tab.is_visible("Use these angles"))
-  offered = said(tab)
-  tab.press_in("Use these angles", "enter")
-  tab.pointer_up()
-  offered
+  expect said(tab)[1].starts_with("20° 20° 20° on hole 6")
 }
 
 // The drag moves the fence away. Where it really is, this proposal leaves 78.9 dB.
-test "a proposal for a draft isn't used if it's too loud for the plan that's saved" {
+test "a proposal for a draft goes with it, since it may be too loud for the plan that's saved" {
   tab = open_with_limit(78.8)
   before = saved(tab)
   tab.point_at(css("#field"), 703.8, 242.6)
   tab.pointer_down()
   tab.point_at(css("#field"), 768.0, 298.0)
-  expect use_proposal_while_dragging(tab)[1].starts_with("20° 20° 20° on hole 6")
+  search_while_dragging(tab)
+  tab.press("escape")
+  tab.pointer_up()
+  expect tab.texts(css(".bar button")) == ["Propose angles"]
   expect saved(tab) == before and pinned(tab) == "1° 2° 5°" and tab.is_disabled("Undo")
-}
-
-// The saved plan is ±0.55 dB, and the drag moves its hook to a hole where ±4.37 dB is the best.
-test "a proposal for a draft isn't used if it's less even than the plan that's saved" {
-  plan = plain_plan([0, 0, 20], hole: 4)
-  tab = open_plan(plan)
-  tab.click("May move the hook")
-  pull(tab, css("#chain .hook"), -28.0)
-  expect use_proposal_while_dragging(tab)[1].starts_with("20° 20° 20° on hole 6")
-  expect saved(tab) == plan and pinned(tab) == "0° 0° 20°" and tab.is_disabled("Undo")
 }
 
 // The drag moves the hook to hole 6, where this is the best curve.
@@ -148,6 +136,12 @@ test "a proposal that's offered in the middle of a drag is used when its button 
   tab = open_plan(plain_plan([0, 0, 20], hole: 4))
   tab.click("May move the hook")
   pull(tab, css("#chain .hook"), -28.0)
-  expect use_proposal_while_dragging(tab)[1].starts_with("20° 20° 20° on hole 6")
-  expect pinned(tab) == "20° 20° 20°" and tab.is_visible("Hole 6")
+  search_while_dragging(tab)
+  tab.press_in("Use these angles", "enter")
+  tab.pointer_up()
+  expect saved(tab) == plain_plan([20, 20, 20], hole: 6)
+  tab.click("Undo")
+  expect saved(tab) == plain_plan([0, 0, 20], hole: 6)
+  tab.click("Undo")
+  expect saved(tab) == plain_plan([0, 0, 20], hole: 4)
 }
