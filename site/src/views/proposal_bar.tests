@@ -2,7 +2,7 @@
 import test_tabs { BrowserTab, becomes_true, css, open_tab, wait }
 import ../pages { drawn, enter, figures, lean, open_plan, open_sample, pinned, pull, saved }
 import ../rules/plan { Plan }
-import ../rules/rig { Loudness }
+import ../rules/rig { HookHeight, Loudness }
 import ../rules/samples { plain_plan }
 
 with test_tabs
@@ -144,4 +144,18 @@ test "a proposal that's offered in the middle of a drag is used when its button 
   expect saved(tab) == plain_plan([0, 0, 20], hole: 6)
   tab.click("Undo")
   expect saved(tab) == plain_plan([0, 0, 20], hole: 4)
+}
+
+// Curled up like this, the chain's foot is 1.56 m below its hook. A straighter one hangs lower.
+fn open_curled(hook_height: HookHeight) -> BrowserTab {
+  var plan = plain_plan([20, 20, 20, 20, 20], hole: 6)
+  plan.rig.hook_height = hook_height
+  open_plan(plan)
+}
+
+test "an offer that would bring the chain down to head height says so" {
+  tab = open_curled(4.9)
+  search(tab)
+  expect tab.count(css("main .alert")) == 0 and tab.is_visible("Use these angles")
+  expect tab.has_text(css(".bar"), "only 2.4 m above the ground")
 }
