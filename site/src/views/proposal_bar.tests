@@ -159,3 +159,17 @@ test "an offer that would bring the chain down to head height says so" {
   expect tab.count(css("main .alert")) == 0 and tab.is_visible("Use these angles")
   expect tab.has_text(css(".bar"), "only 2.4 m above the ground")
 }
+
+test "using an offer brings no warning that the offer didn't give" {
+  set_time_limit(2m)
+  tab = open_curled(each(2.4, 3, 4.9, 5, 10))
+  search(tab)
+  warned = tab.texts(css(".bar .low"))
+  tab.click("Use these angles")
+  tab.click("Pinning sheet")
+  alerts = tab.texts(css("dialog .alert"))
+  expect alerts.size == warned.size
+  for i, alert in alerts {
+    expect warned[i].contains(alert.cut_text(". ").0.replace("The", "the"))
+  }
+}
