@@ -1,19 +1,22 @@
 // The warning for a chain that hangs too low over the ground below its hook.
 import ../desk
+import ../rules/plan { Plan }
 
 const headroom = 2.5
 
-// This goes by the saved plan, so that it can't push a drawing down in the middle of a drag.
-live clearance = desk.saved.clearance()
+// Returns the words that follow "the chain", or none if there's room below it.
+pub fn shortfall(plan: Plan) -> Text? {
+  clearance = plan.clearance()
+  if clearance >= headroom { return none }
+  if clearance <= 0.0 { return "reaches the ground" }
+  "hangs only {clearance.to_fixed(1)} m above the ground"
+}
 
+// This goes by the saved plan, so that it can't push a drawing down in the middle of a drag.
 pub view ClearanceWarning() {
-  if @clearance >= headroom { return }
-  <p class="alert danger" role="alert">
-    if @clearance <= 0.0 {
-      "The chain reaches the ground. "
-    } else {
-      "The chain hangs only {@clearance.to_fixed(1)} m above the ground. "
-    }
-    "Raise the hook, or take off a cabinet."
-  </p>
+  if shortfall(desk.saved) is some(words) {
+    <p class="alert danger" role="alert">
+      "The chain {words}. Raise the hook, or take off a cabinet."
+    </p>
+  }
 }

@@ -3,5 +3,6 @@
 p { display: grid; flex: 1 1 260px; margin: 0; }
 b { color: var(--cyan); font-weight: 600; }
 small { color: var(--dim); }
+.low { color: var(--bad); }
 label { font-weight: 400; }
 progress { width: 100%; }

@@ -1,5 +1,6 @@
 // Asks for a proposal, and says what came of it.
 import icons { Icon }
+import ./clearance
 import ../adviser
 import ../desk
 import ../rules/coverage { Coverage }
@@ -49,6 +50,9 @@ view Outcome(proposal: Proposal, coverage: Coverage) {
         <small>
           "{angles} on hole {proposal.hole}, averaging {coverage.average.to_fixed(1)} dB"
         </small>
+        if adviser.preview is some(plan) and clearance.shortfall(plan) is some(low) {
+          <small class="low">"With these angles, the chain {low}."</small>
+        }
       </p>
       <button class="primary" on.click={adviser.accept()}>"Use these angles"</button>
     }
