@@ -20,3 +20,13 @@ test "pointing at the chart reads off the level there" {
   tab.point_at(css("#levels"), 383.0, 80.0)
   expect tab.texts(css("#probe")) == ["85.7 dB at 50 m"]
 }
+
+test "the arrow keys read off the level too, starting from the barrier" {
+  tab = open_sample()
+  tab.focus(css("#levels"))
+  expect tab.texts(css("#probe")) == ["94.0 dB at 10 m"]
+  for _ in 0..20 { tab.press("right") }
+  expect tab.texts(css("#probe")) == ["99.1 dB at 30 m"]
+  tab.press("tab")
+  expect tab.texts(css("#probe")) == ["The flatter the line, the more even the sound."]
+}
