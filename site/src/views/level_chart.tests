@@ -30,3 +30,23 @@ test "the arrow keys read off the level too, starting from the barrier" {
   tab.press("tab")
   expect tab.texts(css("#probe")) == ["The flatter the line, the more even the sound."]
 }
+
+test "the keys give every reading that the pointer does, and no others" {
+  set_time_limit(2m)
+  tab = open_sample()
+  var pointed = Set<List<Text>>(), keyed = Set<List<Text>>()
+  for x in 2..780 by 6 {
+    tab.point_at(css("#levels"), F64(x), 80.0)
+    pointed.add(tab.texts(css("#probe")))
+  }
+
+  tab.focus(css("#levels"))
+  for key in ["right", "left"] {
+    for _ in 0..120 {
+      tab.press(key)
+      keyed.add(tab.texts(css("#probe")))
+    }
+  }
+
+  expect keyed.size == 111 and keyed == pointed
+}
