@@ -1,4 +1,5 @@
-svg { touch-action: pan-y; }
+svg { touch-action: pan-y; outline-offset: -3px; }
+svg:focus:not(:focus-visible) { outline: none; }
 polyline { fill: none; stroke: currentcolor; stroke-width: 2.5; stroke-linejoin: round; }
 polygon { fill: currentcolor; opacity: 0.1; }
 .current { color: var(--amber); }

@@ -25,15 +25,19 @@ fn levels_in(coverage: Coverage) -> List<F64> {
 
 pub view LevelChart() {
   var probe: F64? = none
+  live place = @probe else F64(desk.plan.field.barrier().distance).round()
+  live level = desk.sound.level_at(desk.plan.field.ear_at(@place))
+  live reading = "{@level.to_fixed(1)} dB at {@place.to_fixed(0)} m"
 
   fn aim_probe(event: PointerEvent) { @probe = @plot.x.value_at(stage.place_of(event).x).round() }
+  fn step_probe(meters: F64) { @probe = (@place + meters).clamp(0.0, @plot.x.high.round()) }
 
   <section class="panel">
     <header>
       <h2>"Level at ear height"</h2>
       <p class="hint" id="probe">
-        if @probe is some(distance) {
-          "{desk.sound.level_at(desk.plan.field.ear_at(distance)).to_fixed(1)} dB at {distance.to_fixed(0)} m"
+        if @probe is not none {
+          {@reading}
         } else {
           "The flatter the line, the more even the sound."
         }
@@ -48,8 +52,16 @@ pub view LevelChart() {
       id="levels"
       class="drawing"
       viewBox="0 0 {stage.size.x} {height}"
-      role="img"
+      role="slider"
+      tabindex="0"
       aria-label="The level along the field"
+      aria-valuemax={@plot.x.high.round()}
+      aria-valuenow={@place}
+      aria-valuetext={@reading}
+      on.focus={@probe = @place}
+      on.blur={@probe = none}
+      on.keydown.left.prevent={step_probe(-1.0)}
+      on.keydown.right.prevent={step_probe(1.0)}
       on.pointerdown={aim_probe(event)}
       on.pointermove={aim_probe(event)}
       on.pointerleave={@probe = none}
