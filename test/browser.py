@@ -6,6 +6,7 @@ import json
 import os
 import select
 import shutil
+import signal
 import subprocess
 import tempfile
 import threading
@@ -81,30 +82,39 @@ class QuietHandler(http.server.SimpleHTTPRequestHandler):
 
 
 @contextlib.contextmanager
-def open_page():
-    program = os.environ.get("CHROME_PATH") or shutil.which("chromium")
-    assert program, "put chromium on PATH, or set CHROME_PATH"
+def serve_site():
+    """Gives the page's address, and a folder for a browser's profile."""
     handler = functools.partial(QuietHandler, directory=os.environ["SITE"])
     with (
         http.server.ThreadingHTTPServer(("127.0.0.1", 0), handler) as server,
         tempfile.TemporaryDirectory(ignore_cleanup_errors=True) as profile,
     ):
         threading.Thread(target=server.serve_forever, daemon=True).start()
-        flags = ["--headless", "--remote-debugging-pipe", "--window-size=1400,1000"]
-        flags += [f"--user-data-dir={profile}", "--disable-background-networking"]
-        if os.environ.get("STET_NO_BROWSER_SANDBOX"):
-            flags.append("--no-sandbox")
-
-        # Chromium reads the protocol from descriptor 3, and writes it to 4.
-        command = ["sh", "-c", 'exec "$@" 3<&0 4>&1 >/dev/null 2>&1', "sh", program, *flags]
-        pipe = subprocess.PIPE
-        chromium = subprocess.Popen(command, stdin=pipe, stdout=pipe, bufsize=0)
         try:
-            tab = Tab(chromium)
-            tab.call("Page.navigate", url=f"http://127.0.0.1:{server.server_port}/")
-            tab.wait_for("!!document.querySelector('.figures')")
-            yield tab
+            yield f"http://127.0.0.1:{server.server_port}/", profile
         finally:
-            chromium.terminate()
-            chromium.wait()
             server.shutdown()
+
+
+@contextlib.contextmanager
+def open_page(address, profile):
+    """Starts a browser, which is killed at the end as a crash would kill it."""
+    program = os.environ.get("CHROME_PATH") or shutil.which("chromium")
+    assert program, "put chromium on PATH, or set CHROME_PATH"
+    flags = ["--headless", "--remote-debugging-pipe", "--window-size=1400,1000"]
+    flags += [f"--user-data-dir={profile}", "--disable-background-networking"]
+    if os.environ.get("STET_NO_BROWSER_SANDBOX"):
+        flags.append("--no-sandbox")
+
+    # Chromium reads the protocol from descriptor 3, and writes it to 4.
+    command = ["sh", "-c", 'exec "$@" 3<&0 4>&1 >/dev/null 2>&1', "sh", program, *flags]
+    pipe = subprocess.PIPE
+    chromium = subprocess.Popen(command, stdin=pipe, stdout=pipe, bufsize=0, start_new_session=True)
+    try:
+        tab = Tab(chromium)
+        tab.call("Page.navigate", url=address)
+        tab.wait_for("!!document.querySelector('.figures')")
+        yield tab
+    finally:
+        os.killpg(chromium.pid, signal.SIGKILL)
+        chromium.wait()

@@ -59,7 +59,11 @@ def check_paper(tab):
             assert screen_only not in text, text
 
 
-with browser.open_page() as tab, tempfile.NamedTemporaryFile("w", suffix=".json") as file:
+with (
+    browser.serve_site() as site,
+    browser.open_page(*site) as tab,
+    tempfile.NamedTemporaryFile("w", suffix=".json") as file,
+):
     json.dump(PLAN, file)
     file.flush()
     tab.call("Page.setInterceptFileChooserDialog", enabled=True)
