@@ -1,4 +1,5 @@
-import test_tabs { css }
+import json
+import test_tabs { css, open_blank_tab }
 import ./pages { figures, open_plan, open_sample, pinned, pull, saved }
 import ./rules/plan { Plan }
 import ./rules/samples { plain_plan }
@@ -36,9 +37,18 @@ test "the page survives clicks and typing at random" {
   expect figures(tab).size == 4
 }
 
+test "a plan that an earlier version kept is carried over" {
+  tab = open_blank_tab()
+  tab.store(:local, "plan", json.encode(plain_plan([1, 2, 5])))
+  tab.visit("/")
+  tab.press_in("Hinge above cabinet 4", "left")
+  tab.reload()
+  expect saved(tab) == plain_plan([1, 2, 10]) and pinned(tab) == "1° 2° 10°"
+}
+
 test "a damaged save gives way to the first example" {
   tab = open_sample()
-  tab.store(:local, "plan", "\{\"title\":")
+  tab.store(:unsent, "plan", "\{\"title\":")
   tab.reload()
   expect tab.value("Name of this hang") == "Festival field"
 }

@@ -12,7 +12,10 @@ import ./rules/sound { Sound }
 // A drag shows a draft, which is saved as one step when its pointer is lifted.
 data Drag { pointer: Int, draft: Plan }
 
-live store = storage.slot("plan", Example.festival.plan(), on.outside_change: start_afresh())
+// The area `:unsent` outlasts a crash. Until a plan is saved there, the page starts from the one
+// that an earlier version of it kept in `:local`.
+live earlier = storage.slot("plan", Example.festival.plan())
+live store = storage.slot("plan", @earlier.value, area: :unsent, on.outside_change: start_afresh())
 var history = undo.History<Plan>.new()
 var drag: Drag? = none
 

@@ -7,7 +7,7 @@ import ./rules/samples { plain_plan }
 
 pub fn open_plan(plan: Plan) -> BrowserTab {
   tab = open_tab("/")
-  tab.store(:local, "plan", json.encode(plan))
+  tab.store(:unsent, "plan", json.encode(plan))
   tab
 }
 
@@ -40,7 +40,7 @@ pub fn pull(tab: BrowserTab, part: Str, pixels: F64) {
 }
 
 pub fn saved(tab: BrowserTab) -> Plan {
-  json.try_decode<Plan>(tab.stored(:local, "plan") else "") else panic("no plan is saved")
+  json.try_decode<Plan>(tab.stored(:unsent, "plan") else "") else panic("no plan is saved")
 }
 
 // Reads the corners of a polygon or a polyline.

@@ -188,7 +188,7 @@ test "whatever is typed, the whole sheet fits the paper, a phone and a desk's sc
     var plan = plain_plan([19.99, 19.99, 19.99], hole: 1)
     plan.rig.chain.set_pins([19.99])
     (plan.title, plan.rig.models[0].name) = (word.repeat(3), word.repeat(3))
-    tab.store(:local, "plan", json.encode(plan))
+    tab.store(:unsent, "plan", json.encode(plan))
 
     sheet = tab.bounding_box(css("dialog"))
     picture = tab.bounding_box(css("dialog svg.drawing"))
