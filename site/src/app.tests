@@ -53,6 +53,17 @@ test "a damaged save gives way to the first example" {
   expect tab.value("Name of this hang") == "Festival field"
 }
 
+test "a save that can't be read is reported, whichever version kept it" {
+  tab = open_blank_tab()
+  tab.store(each(:local, :unsent), "plan", each("\{\"title\":", "\{\"title\":\"Main left\"}"))
+  tab.visit("/")
+  expect tab.texts(css("main .alert")) == [
+    "Your last plan couldn't be read, so this is another. If you saved it to a file, open that.",
+  ]
+  tab.click("Add a cabinet")
+  expect tab.count(css("main .alert")) == 0
+}
+
 test "the chain still bends when the browser has no room to save it" {
   tab = open_sample()
   tab.set_storage_full(true)
