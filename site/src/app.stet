@@ -1,5 +1,6 @@
 import widgets/toasts
 import widgets/tooltips
+import ./desk
 import ./settings/settings { Settings }
 import ./views/chain_view { ChainView }
 import ./views/clearance { ClearanceWarning }
@@ -25,6 +26,11 @@ view Page() {
       <ChainView/>
       <div class="results">
         <Figures/>
+        if desk.is_unreadable {
+          <p class="alert danger" role="alert">
+            "Your last plan couldn't be read, so this is another. If you saved it to a file, open that."
+          </p>
+        }
         <ClearanceWarning/>
         <ProposalBar/>
         <FieldView/>

@@ -1,5 +1,5 @@
 import json
-import test_tabs { css, open_blank_tab }
+import test_tabs { css, open_blank_tab, open_tab }
 import ./pages { figures, open_plan, open_sample, pinned, pull, saved }
 import ./rules/plan { Plan }
 import ./rules/samples { plain_plan }
@@ -54,9 +54,9 @@ test "a damaged save gives way to the first example" {
 }
 
 test "a save that can't be read is reported, whichever version kept it" {
-  tab = open_blank_tab()
+  tab = open_tab("/")
   tab.store(each(:local, :unsent), "plan", each("\{\"title\":", "\{\"title\":\"Main left\"}"))
-  tab.visit("/")
+  tab.reload()
   expect tab.texts(css("main .alert")) == [
     "Your last plan couldn't be read, so this is another. If you saved it to a file, open that.",
   ]

@@ -25,6 +25,7 @@ pub live hang = Hang.of(@plan.rig)
 pub live sound = Sound.of(@plan.rig)
 pub live coverage = Coverage.of(@plan)
 pub live is_too_loud = @coverage.fence > @plan.fence_limit
+pub live is_unreadable = @store.is_unreadable or (@store.found is none and @earlier.is_unreadable)
 pub live can_undo = @history.can_undo()
 pub live can_redo = @history.can_redo()
 
