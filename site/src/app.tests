@@ -64,6 +64,25 @@ test "a save that can't be read is reported, whichever version kept it" {
   expect tab.count(css("main .alert")) == 0
 }
 
+test "a reload asks first while a field has typing that isn't in the plan yet" {
+  (topic, field) = each(
+    ("Cabinets", "Name of this hang"),
+    ("Cabinets", "Name"),
+    ("Cabinets", "Weight (kg)"),
+    ("Rigging", "Pin angles"),
+    ("Field", "Back distance"),
+  )
+
+  ending = each("", "enter", "tab")
+  tab = open_sample()
+  tab.click(topic)
+  tab.type(field, "12")
+  if ending != "" { tab.press(ending) }
+  tab.reload()
+  expect tab.browser_messages().has("Leave site?") == (ending == "")
+  expect (saved(tab) == plain_plan([1, 2, 5], hole: 6)) == (ending == "")
+}
+
 test "the chain still bends when the browser has no room to save it" {
   tab = open_sample()
   tab.set_storage_full(true)
