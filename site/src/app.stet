@@ -1,3 +1,4 @@
+import router
 import widgets/toasts
 import widgets/tooltips
 import ./desk
@@ -15,7 +16,22 @@ import ./views/toolbar
 view Page() {
   var is_sheet_open = false
 
-  <div class="app dark" on.keydown={toolbar.press(event)}>
+  // What's typed in a field isn't in the plan until it's entered, or the field is left.
+  var is_typing = false
+
+  task guard_typing {
+    run while @is_typing
+
+    await router.ask_before_leaving("Leave without what you've just typed?")
+  }
+
+  <div
+    class="app dark"
+    on.keydown={toolbar.press(event)}
+    on.input={@is_typing = true}
+    on.change={@is_typing = false}
+    on.focusout={@is_typing = false}
+  >
     <header>
       <img src="/icon.svg" alt="" width="32" height="32"/>
       <h1>"Hanging Speaker Curve"</h1>
