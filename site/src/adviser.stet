@@ -42,6 +42,11 @@ pub fn dismiss() {
 pub fn accept() {
   claim never uses Storage except [desk.use_proposal]
 
+  // Whenever there's a proposal on offer, it's put to the rule.
+  claim if old @proposal is some(offered) {
+    any desk.use_proposal(used) returned _ { used == offered }
+  }
+
   desk.use_proposal(@proposal else return)
   dismiss()
 }
