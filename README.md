@@ -6,9 +6,22 @@ written in Stet, whose pages are experimental. It has been tried only in Chromiu
 
     stet run --watch       # serves the page, and prints its address
     stet test              # runs the tests, some of them in Chromium
-    stet test --scripts    # also opens a file and prints to PDF, which needs Python 3.10
+    stet test --scripts    # also prints to PDF and crashes the browser, which needs Python 3.10
     stet prove             # proves the claims
     stet release           # writes the site to site/dist
+
+## Questions for the owner
+
+1. **Should a proposal have to keep more than evenness and the fence limit?** Today it doesn't, as
+   the brief says. So one may hang the chain less than 2.5 m above the ground, which its offer warns
+   of. Under a very tight limit, one may tip the frame 70° down and cost the crowd 12 dB, and its
+   offer only gives the new average. The alternative is to refuse both.
+2. **Is one point enough for the fence?** It's judged 1.7 m up, and proposals often end right at the
+   limit. Half a meter above or below can be 0.7 dB over it. The alternative is a margin, or the
+   loudest of several heights.
+3. **Is one plan for each browser enough?** Opening a file or an example replaces it in every tab.
+   Only that tab's Undo brings it back, and only until it's reloaded or closed. The alternative is a
+   list of plans, or a question first.
 
 ## Using it
 
@@ -17,25 +30,29 @@ written in Stet, whose pages are experimental. It has been tried only in Chromiu
 2. **Enter your hardware** under Cabinets and Rigging: sizes, spread, pin angles and the frame.
 3. **Bend the chain.** Drag a cabinet sideways to change the pin above it, the tail to curl the whole
    chain, or the hook to change its hole. The left and right arrows do the same, and Escape drops a
-   drag. The chain swings to its new balance, and the levels follow.
+   drag. The chain swings to its new balance, and the levels follow. To read the level at one
+   distance, point at the chart, or give it the focus and use the arrows.
 4. **Propose angles.** The proposal is drawn in blue over yours, to use or to leave.
-5. **Print the pinning sheet.**
+5. **Print the pinning sheet.** It has the pins, the hole, the hook's height and the gain. Its heights
+   are from the ground below the hook, which is taken to be level with the barrier.
 
-Every change can be undone. The plan is kept in the browser, and Plans saves it to a file or opens
-another. The examples' cabinets are made up.
+Changes can be undone until the page is reloaded, or another tab changes the plan. The plan is kept
+in the browser, even through a crash, and Plans saves it to a file or opens another. The examples'
+cabinets are made up.
 
 ## The rules
 
 | Rule | Proved | Only tested |
 |-|-|-|
 | Every hinge uses one of the entered pin angles. | No code can make a chain with a hinge that's off its pins. A bent hinge goes to the nearest pin. Changing the pins leaves just those given, and moves only the hinges whose pin has gone, each to the nearest that's left. Adding or removing a cabinet leaves the rest alone. | Reading the angles that are typed, and drawing them. |
-| The sheet lists each cabinet once, from top to bottom. | Every rig gets one row for each cabinet, in order, with that cabinet's type, name and pin, and the aim and height at which it was worked out to hang. | That the page shows those rows, and that Print puts them on paper, over a page break too. |
-| A proposal replaces the angles only if it's more even and keeps the fence limit. | Using a proposal changes the plan that's handed over for saving exactly when the proposal fits the rig, its estimated unevenness is lower than that of the plan on the screen, and its estimated fence level is within the limit. Only the angles and the hook's hole change. | The estimate, the search, that the button uses the proposal that's shown, and that the browser keeps what it's handed. |
+| The sheet lists each cabinet once, from top to bottom. | Every plan gets one row for each cabinet, in order, with that cabinet's type, name and pin, and the aim and height at which it was worked out to hang. | That the page shows those rows, that a crew could set up the same rig from the sheet alone, and that Print puts them on paper, over a page break too. |
+| A proposal replaces the angles only if it's more even and keeps the fence limit. | Using a proposal changes the plan that's handed over for saving exactly when the proposal fits the rig, its estimated unevenness is lower than that of the plan on the screen, and its estimated fence level is within the limit. Only the angles and the hook's hole change. Accepting puts the proposal on offer to that rule. | The estimate, the search, that the offer shows that proposal and its button accepts it, and that the browser keeps what it's handed. |
 | Each cabinet counts as its own type. | It hangs at its type's height and depth, from the foot of the one above, turned down by the pin between them. Its sound is worked out from that place and its type's figures. | The weights and the tilt that they give, the trigonometry, and how a spread and a level become loudness. |
 
 **Checked by the compiler.** `accept` in adviser.stet can save only through `desk.use_proposal`, where
 the proposal rule is proved. The limits in package.stet keep the modules that can see a proposal from
-editing the plan freely. They cover direct use, so a new function in desk.stet needs its own claim.
+editing the plan freely. They cover only direct use. A new function in desk.stet needs its own claim,
+and nothing stops views/hardware from handing a proposal on to a view that may edit.
 
 **Checked as the page runs.** A plan from a file or from the browser's storage is refused unless it
 keeps every limit, with each hinge on a pin. A typed number is checked against its limits.
@@ -45,8 +62,8 @@ keeps every limit, with each hinge on a pin. A typed number is checked against i
 - They're about calls that return. Listing the sheet's rows always does. So does judging a proposal,
   unless a level isn't a finite number, and that it always is one is only tested.
 - The proposal rule and its claims use the same estimate, so a wrong level would leave them true.
-- The claims on `desk.use_proposal` assume that vars and live values behave as Stet's experimental
-  model of a page says. No claim says what a view draws.
+- The claims on `accept` and `desk.use_proposal` assume that vars and live values behave as Stet's
+  experimental model of a page says. No claim says what a view draws.
 
 **How the estimate is tested.** The tilt and the levels are compared with figures worked out by hand,
 and with reference/model.py, for chains of one type and of mixed types. Generated chains of 1 to 24
