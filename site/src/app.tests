@@ -112,6 +112,7 @@ fn history_after(
   lets_go_first: Bool,
 ) -> List<Plan> {
   tab = open_sample()
+  tab.press_in("Hook", "right")
   tab.click(topic)
   if part == "slope" {
     tab.point_at(css("#field"), 150.0, 200.0)
@@ -142,6 +143,8 @@ test "a control does the same in the middle of a drag as it does once that's ove
   (topic, control, keys) = each(
     ("Cabinets", "Add a cabinet", "enter"),
     ("Cabinets", "Tail", "right"),
+    ("Cabinets", "Tail", "ctrl+z"),
+    ("Cabinets", "Tail", "ctrl+shift+z"),
     ("Rigging", "Remove: 5°", "enter"),
     ("Field", "Remove Point 1", "enter"),
     ("Field", "Back distance", "ctrl+a 6 0 enter"),
