@@ -66,12 +66,14 @@ pub fn use_proposal(proposal: Proposal) {
 }
 
 pub fn go_back() {
+  keep_drag()
   var next = copy @saved
   @history.undo(edit next)
   save(next)
 }
 
 pub fn go_forward() {
+  keep_drag()
   var next = copy @saved
   @history.redo(edit next)
   save(next)
@@ -100,9 +102,11 @@ pub fn drag_to(event: PointerEvent, make_change: fn(edit Plan)) {
 }
 
 pub fn end_drag(event: PointerEvent) {
-  if is_dragging(event) {
-    change(_ => {})
-  }
+  if is_dragging(event) { keep_drag() }
+}
+
+fn keep_drag() {
+  change(_ => {})
 }
 
 pub fn cancel_drag() { @drag = none }
