@@ -28,13 +28,13 @@ written in Stet, whose pages are experimental. It has been tried only in Chromiu
 1. **Draw the slope** across the crowd, or drag the barrier, the back and the fence. The Field tab
    has the same points as numbers, and the fence limit.
 2. **Enter your hardware** under Cabinets and Rigging: sizes, spread, pin angles and the frame.
-3. **Bend the chain.** Drag a cabinet sideways to change the pin above it, the tail to curl the whole
-   chain, or the hook to change its hole. The left and right arrows do the same, and Escape drops a
-   drag. The chain swings to its new balance, and the levels follow. To read the level at one
-   distance, point at the chart, or give it the focus and use the arrows.
+3. **Bend the chain.** Drag a cabinet sideways to change the pin above it, the tail to curl the
+   whole chain, or the hook to change its hole. The left and right arrows do the same, and Escape
+   drops a drag. The chain swings to its new balance, and the levels follow. To read the level at
+   one distance, point at the chart, or give it the focus and use the arrows.
 4. **Propose angles.** The proposal is drawn in blue over yours, to use or to leave.
-5. **Print the pinning sheet.** It has the pins, the hole, the hook's height and the gain. Its heights
-   are from the ground below the hook, which is taken to be level with the barrier.
+5. **Print the pinning sheet.** It has the pins, the hole, the hook's height and the gain. Its
+   heights are from the ground below the hook, which is taken to be level with the barrier.
 
 Changes can be undone until the page is reloaded, or another tab changes the plan. The plan is kept
 in the browser, even through a crash, and Plans saves it to a file or opens another. The examples'
@@ -49,10 +49,10 @@ cabinets are made up.
 | A proposal replaces the angles only if it's more even and keeps the fence limit. | Using a proposal changes the plan that's handed over for saving exactly when the proposal fits the rig, its estimated unevenness is lower than that of the plan on the screen, and its estimated fence level is within the limit. Only the angles and the hook's hole change. Accepting puts the proposal on offer to that rule. | The estimate, the search, that the offer shows that proposal and its button accepts it, and that the browser keeps what it's handed. |
 | Each cabinet counts as its own type. | It hangs at its type's height and depth, from the foot of the one above, turned down by the pin between them. Its sound is worked out from that place and its type's figures. | The weights and the tilt that they give, the trigonometry, and how a spread and a level become loudness. |
 
-**Checked by the compiler.** `accept` in adviser.stet can save only through `desk.use_proposal`, where
-the proposal rule is proved. The limits in package.stet keep the modules that can see a proposal from
-editing the plan freely. They cover only direct use. A new function in desk.stet needs its own claim,
-and nothing stops views/hardware from handing a proposal on to a view that may edit.
+**Checked by the compiler.** `accept` in adviser.stet can save only through `desk.use_proposal`,
+where the proposal rule is proved. The limits in package.stet keep the modules that can see a
+proposal from editing the plan freely. They cover only direct use. A new function in desk.stet needs
+its own claim, and nothing stops views/hardware from handing a proposal on to a view that may edit.
 
 **Checked as the page runs.** A plan from a file or from the browser's storage is refused unless it
 keeps every limit, with each hinge on a pin. A typed number is checked against its limits.
