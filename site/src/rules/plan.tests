@@ -1,0 +1,22 @@
+import json
+import ./coverage { Coverage }
+import ./samples { mixed_plan }
+import ./sheet
+
+test "a file with any one character changed is refused, or is a plan that can be pinned" {
+  set_time_limit(120s)
+  saved = json.encode(mixed_plan())
+  var opened = 0
+  for at in 0..saved.size {
+    for put in ["", "0", "9", "-", ",", "e9"] {
+      plan = json.try_decode<Plan>("{saved[..at]}{put}{saved[at + 1..]}") else continue
+      opened += 1
+      chain = plan.rig.chain
+      expect chain.hinges.all(hinge => chain.pins.has(hinge))
+      expect sheet.rows(plan).size == chain.cabinets.size
+      expect Coverage.of(plan).average.is_finite()
+    }
+  }
+
+  expect opened > 0
+}
