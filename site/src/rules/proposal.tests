@@ -1,5 +1,5 @@
 import ./rig { Tenths }
-import ./samples { mixed_plan, plain_plan }
+import ./samples { mixed_plan, plain_plan, small_rig }
 import ./slow_estimate
 
 // By the reference, this is ±8.34 dB, with 72.8 dB at the fence.
@@ -34,6 +34,15 @@ test "a proposal for other hardware doesn't fit" {
   expect Proposal { ..gentle, hinges: [1, 2] }.verdict(steep()) == :does_not_fit
   expect Proposal { ..gentle, hinges: [1, 2, 3] }.verdict(steep()) == :does_not_fit
   expect Proposal { ..gentle, hole: 8 }.verdict(steep()) == :does_not_fit
+}
+
+// Unrounded, these cost 2.997 dB and 3.097 dB.
+test "a proposal may cost the crowd 3.0 dB on average, and no more" {
+  before = Plan { ..small_rig(), fence_limit: 100 }
+  var plan = copy before
+  expect adopt(edit plan, Proposal { hinges: [2, 2, 4], hole: 9 }) != :better and plan == before
+  expect adopt(edit plan, Proposal { hinges: [2, 2, 5], hole: 9 }) == :better
+  expect Proposal.of(plan) == Proposal { hinges: [2, 2, 5], hole: 9 }
 }
 
 // The claims go by the rounded figures of the same estimate that the code uses. This judges what's

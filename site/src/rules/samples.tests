@@ -1,5 +1,6 @@
 // Values with round numbers, so that tests can work out their answers by hand.
 import ./chain { Angle, Chain, Kind }
+import ./examples { Example }
 import ./field { Field, Mark }
 import ./plan { Plan }
 import ./rig { Frame, Hole, Model, Rig }
@@ -35,6 +36,14 @@ pub fn mixed_plan() -> Plan {
   ]
 
   for i, kind in [Kind.b, :a, :a, :c, :b] { plan.rig.chain.set_kind(i, kind) }
+  plan
+}
+
+// Four compact cabinets on the Festival's field, which are 2.8 dB too loud at its fence.
+pub fn small_rig() -> Plan {
+  var plan = Plan { ..Example.festival.plan(), fence_limit: 75 }
+  plan.rig.chain = Chain.of(plan.rig.chain.pins, [:c, :c, :c, :c], [2, 2, 2])
+  (plan.rig.frame.hole, plan.rig.hook_height) = (11, 4.5)
   plan
 }
 

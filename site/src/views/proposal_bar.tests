@@ -3,7 +3,7 @@ import test_tabs { BrowserTab, becomes_true, css, open_tab, wait }
 import ../pages { drawn, enter, figures, lean, open_plan, open_sample, pinned, pull, saved }
 import ../rules/plan { Plan }
 import ../rules/rig { HookHeight, Loudness }
-import ../rules/samples { plain_plan }
+import ../rules/samples { plain_plan, small_rig }
 
 with test_tabs
 
@@ -65,6 +65,15 @@ test "if no curve keeps the fence limit, turning down does" {
   expect not tab.is_visible("Use these angles")
   search(tab, button: "Turn down 28.6 dB and retry")
   expect tab.is_visible("Just within the limit") and pinned(tab) == "1° 2° 5°"
+}
+
+test "turning down is offered in place of a curve that throws the crowd's sound away" {
+  tab = open_plan(small_rig())
+  expect figures(tab)[..3] == ["±5.88 dB", "90.7 dB", "77.8 dB"]
+  search(tab)
+  expect tab.texts(css(".bar button")) == ["Turn down 2.8 dB and retry", "Keep mine"]
+  expect said(tab)[1] == "The search ended at ±7.20 dB, so your angles stay."
+  expect saved(tab) == small_rig() and tab.is_disabled("Undo")
 }
 
 test "turning down starts from the gain that's set" {
