@@ -13,7 +13,12 @@ pub data Listener { distance: F64, level: F64 }
 
 // The listeners are evenly spaced from the barrier to the back, and `unevenness` is the standard
 // deviation of their levels. `fence` is rounded up, so rounding never brings it within a limit.
-pub data Coverage { listeners: List<Listener>, average: F64, unevenness: Hundredths, fence: Tenths }
+pub data Coverage {
+  listeners: List<Listener>,
+  average: Tenths,
+  unevenness: Hundredths,
+  fence: Tenths,
+}
 
 pub fn Coverage.of(plan: Plan) -> Coverage {
   sound = Sound.of(plan.rig)
@@ -29,7 +34,7 @@ pub fn Coverage.of(plan: Plan) -> Coverage {
   fence = sound.level_at(field.ear_at(F64(field.fence().distance)))
   Coverage {
     listeners,
-    average,
+    average: Tenths.units(whole((average * 10.0).round())),
     unevenness: Hundredths.units(whole((deviation * 100.0).round())),
     fence: Tenths.units(whole((fence * 10.0).ceil())),
   }

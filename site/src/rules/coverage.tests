@@ -6,7 +6,8 @@ test "the coverage of a bank matches the reference" {
   coverage = Coverage.of(plain_plan([1, 2, 5], hole: 6))
   levels = [0, 15, 30, 45, 60].map(i => coverage.listeners[i].level.to_fixed(3))
   expect levels == ["93.994", "101.617", "99.074", "91.111", "85.710"]
-  expect coverage.average.to_fixed(3) == "95.633"
+  expect mean(coverage.listeners.map(it => it.level)).to_fixed(3) == "95.633"
+  expect coverage.average == 95.6
   expect coverage.unevenness == 5.25 and coverage.fence == 78.6
 }
 
@@ -14,7 +15,8 @@ test "the coverage of a chain of mixed types matches the reference" {
   coverage = Coverage.of(mixed_plan())
   levels = [0, 15, 30, 45, 60].map(i => coverage.listeners[i].level.to_fixed(3))
   expect levels == ["94.582", "96.163", "96.788", "97.286", "93.895"]
-  expect coverage.average.to_fixed(3) == "96.377"
+  expect mean(coverage.listeners.map(it => it.level)).to_fixed(3) == "96.377"
+  expect coverage.average == 96.4
   expect coverage.unevenness == 0.93 and coverage.fence == 86.7
 }
 
@@ -39,7 +41,8 @@ test "any plan's figures are those of the slow estimate" (sample: AnyPlan) {
   (coverage, levels) = (Coverage.of(plan), slow_estimate.field_levels(plan))
   expect coverage.listeners.size == levels.size
   for i, listener in coverage.listeners { expect (listener.level - levels[i]).abs() < noise }
-  expect (coverage.average - math.sum(levels) / 61.0).abs() < noise
+  expect (mean(coverage.listeners.map(it => it.level)) - slow_estimate.average(plan)).abs() < noise
+  expect (F64(coverage.average) - slow_estimate.average(plan)).abs() < 0.05 + noise
   expect (F64(coverage.unevenness) - slow_estimate.unevenness(plan)).abs() < 0.005 + noise
   expect -noise < F64(coverage.fence) - slow_estimate.fence_level(plan) < 0.1 + noise
 }

@@ -14,7 +14,7 @@ test "a file with any one character changed is refused, or is a plan that can be
       chain = plan.rig.chain
       expect chain.hinges.all(hinge => chain.pins.has(hinge))
       expect sheet.rows(plan).size == chain.cabinets.size
-      expect Coverage.of(plan).average.is_finite()
+      expect Coverage.of(plan).listeners.all(it => it.level.is_finite())
     }
   }
 

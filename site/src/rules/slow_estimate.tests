@@ -59,6 +59,8 @@ pub fn field_levels(plan: Plan) -> List<F64> {
   List.filled_by(61, i => heard_at(plan, (barrier * F64(60 - i) + back * F64(i)) / 60.0))
 }
 
+pub fn average(plan: Plan) -> F64 { math.sum(field_levels(plan)) / 61.0 }
+
 // The standard deviation, which is worked out here from the differences between listeners.
 pub fn unevenness(plan: Plan) -> F64 {
   levels = field_levels(plan)

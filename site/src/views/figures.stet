@@ -7,7 +7,7 @@ pub view Figures() {
 
   <dl class="figures">
     <Figure name="Unevenness" amount="±{desk.coverage.unevenness} dB">"Lower is more even"</Figure>
-    <Figure name="Average level" amount="{desk.coverage.average.to_fixed(1)} dB">
+    <Figure name="Average level" amount="{desk.coverage.average} dB">
       "Barrier {desk.coverage.front().to_fixed(0)}, back {desk.coverage.back().to_fixed(0)}"
     </Figure>
     <Figure name="At the fence" amount="{desk.coverage.fence} dB">

@@ -48,7 +48,7 @@ view Outcome(proposal: Proposal, coverage: Coverage) {
       <p>
         <b>"More even: ±{coverage.unevenness} dB, with {coverage.fence} dB at the fence."</b>
         <small>
-          "{angles} on hole {proposal.hole}, averaging {coverage.average.to_fixed(1)} dB"
+          "{angles} on hole {proposal.hole}, averaging {coverage.average} dB"
         </small>
         if adviser.preview is some(plan) and clearance.shortfall(plan) is some(low) {
           <small class="low">"With these angles, the chain {low}."</small>

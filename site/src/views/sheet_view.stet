@@ -63,7 +63,7 @@ view Facts() {
     <div><dt>"Gain"</dt><dd>"{@rig.gain} dB"</dd></div>
     <div>
       <dt>"In the field"</dt>
-      <dd>"{desk.coverage.average.to_fixed(1)} ±{desk.coverage.unevenness} dB"</dd>
+      <dd>"{desk.coverage.average} ±{desk.coverage.unevenness} dB"</dd>
     </div>
     <div><dt>"At the fence"</dt><dd>"{desk.coverage.fence} dB"</dd></div>
     <div><dt>"Fence limit"</dt><dd>"{desk.plan.fence_limit} dB"</dd></div>
