@@ -47,7 +47,7 @@ pub fn Proposal.verdict(self, plan: Plan) -> Verdict {
 }
 
 pub fn adopt(edit plan: Plan, proposal: Proposal) -> Verdict {
-  // The plan changes only to one that's more even, and within the limit that it had before.
+  // The plan changes only to one that's more even, and keeps the limits that it had before.
   claim plan == old plan or is_improvement(plan, old plan)
 
   // A proposal like that is always taken, just as it was offered, and any other changes nothing.
@@ -70,4 +70,5 @@ pub fn adopt(edit plan: Plan, proposal: Proposal) -> Verdict {
 pub spec fn is_improvement(after: Plan, before: Plan) -> Bool {
   Coverage.of(after).unevenness < Coverage.of(before).unevenness
     and Coverage.of(after).fence <= before.fence_limit
+    and Coverage.of(before).average - Coverage.of(after).average <= 3.0
 }

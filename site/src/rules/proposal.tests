@@ -65,4 +65,34 @@ test "nobody is worse off for a proposal, by the slow estimate" (pins: [Pick; 4]
   }
 }
 
+fn shown_average(plan: Plan) -> Tenths {
+  Tenths.read(slow_estimate.average(plan).to_fixed(1)) else panic("not a level")
+}
+
+// Some of these curves cost a shade over 3 dB, and 3.0 dB as the averages are shown.
+test "the crowd never loses over 3.0 dB to a proposal, by the slow estimate" {
+  set_time_limit(120s)
+  before = Plan { ..small_rig(), fence_limit: 100 }
+  (average, unevenness) = (shown_average(before), slow_estimate.unevenness(before))
+  var has_met_a_shade_over = false
+  for hole in 1..=32 {
+    for upper in before.rig.chain.pins {
+      proposal = Proposal { hinges: [upper, 3, 5], hole }
+      tried = proposal.tried_on(before) else panic("the proposal doesn't fit")
+      var plan = copy before
+      _ = adopt(edit plan, proposal)
+      if average - shown_average(tried) > 3 {
+        expect plan == before
+      } else if slow_estimate.unevenness(tried) < unevenness - 0.01 {
+        expect plan == tried
+        if slow_estimate.average(before) - slow_estimate.average(tried) > 3.0 {
+          has_met_a_shade_over = true
+        }
+      }
+    }
+  }
+
+  expect has_met_a_shade_over
+}
+
 type Pick = Int where 0 <= it <= 5
