@@ -45,4 +45,8 @@ pub fn Coverage.back(self) -> F64 { @listeners[@listeners.size - 1].level }
 
 fn mean(values: [F64]) -> F64 { math.sum(values) / F64(values.size) }
 
-fn whole(rounded: F64) -> Int { rounded.to_int() else panic("a level isn't a finite number") }
+// No float comes to 4,000 dB either way, so every finite level fits, and two can be subtracted.
+fn whole(rounded: F64) -> i32 {
+  units = rounded.to_int() else panic("a level isn't a finite number")
+  i32(units)
+}

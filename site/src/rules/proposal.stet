@@ -3,12 +3,23 @@
 import ./chain { Angle }
 import ./coverage { Coverage }
 import ./plan { Plan }
-import ./rig { Frame, Rig }
+import ./rig { Frame, Rig, Tenths }
+
+// How many decibels a proposal may take off the crowd's average level.
+pub const max_loss: Tenths = 3
 
 // The angles go with a hole for the hook, since the two together set where the chain points.
 pub data Proposal { hinges: List<Angle>, hole: Int }
 
-pub type Verdict = better | no_more_even | too_loud | does_not_fit
+pub type Verdict = better | no_more_even | too_loud | too_quiet | does_not_fit
+
+// What a proposal has to keep to replace a plan's angles: the most at the fence, and the least that
+// the crowd gets on average.
+pub data Limits { fence: Tenths, average: Tenths }
+
+pub fn Limits.of(plan: Plan) -> Limits {
+  Limits { fence: plan.fence_limit, average: Coverage.of(plan).average - max_loss }
+}
 
 pub fn Proposal.of(plan: Plan) -> Proposal {
   Proposal { hinges: plan.rig.chain.hinges, hole: plan.rig.frame.hole }
@@ -42,8 +53,10 @@ pub spec fn differs_only_in_pinning(a: Plan, b: Plan) -> Bool {
 // Both plans are estimated afresh, so a proposal that was made for an earlier plan gets no credit.
 pub fn Proposal.verdict(self, plan: Plan) -> Verdict {
   proposed = Coverage.of(@tried_on(plan) else return :does_not_fit)
-  if proposed.fence > plan.fence_limit { return :too_loud }
-  if proposed.unevenness < Coverage.of(plan).unevenness { :better } else { :no_more_even }
+  limits = Limits.of(plan)
+  if proposed.fence > limits.fence { return :too_loud }
+  if proposed.unevenness >= Coverage.of(plan).unevenness { return :no_more_even }
+  if proposed.average < limits.average { :too_quiet } else { :better }
 }
 
 pub fn adopt(edit plan: Plan, proposal: Proposal) -> Verdict {

@@ -40,7 +40,7 @@ test "a proposal for other hardware doesn't fit" {
 test "a proposal may cost the crowd 3.0 dB on average, and no more" {
   before = Plan { ..small_rig(), fence_limit: 100 }
   var plan = copy before
-  expect adopt(edit plan, Proposal { hinges: [2, 2, 4], hole: 9 }) != :better and plan == before
+  expect adopt(edit plan, Proposal { hinges: [2, 2, 4], hole: 9 }) == :too_quiet and plan == before
   expect adopt(edit plan, Proposal { hinges: [2, 2, 5], hole: 9 }) == :better
   expect Proposal.of(plan) == Proposal { hinges: [2, 2, 5], hole: 9 }
 }
@@ -55,11 +55,12 @@ test "nobody is worse off for a proposal, by the slow estimate" (pins: [Pick; 4]
   tried = proposal.tried_on(before) else panic("the proposal doesn't fit")
   fence = slow_estimate.fence_level(tried)
   gained = slow_estimate.unevenness(before) - slow_estimate.unevenness(tried)
+  is_loud_enough = shown_average(before) - shown_average(tried) <= 3
   for tenths in [(fence * 10.0).floor(), (fence * 10.0).ceil()] {
     before.fence_limit = Tenths.units(tenths.to_int_clamped())
     var plan = copy before
     _ = adopt(edit plan, proposal)
-    is_within = fence <= F64(before.fence_limit)
+    is_within = fence <= F64(before.fence_limit) and is_loud_enough
     if plan != before { expect is_within and gained > 0.0 }
     if is_within and gained > 0.01 { expect Proposal.of(plan) == proposal }
   }

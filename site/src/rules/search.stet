@@ -5,7 +5,7 @@ import ./chain { degrees }
 import ./coverage { Coverage }
 import ./hang { Hang }
 import ./plan { Plan }
-import ./proposal { Proposal }
+import ./proposal { Limits, Proposal }
 
 pub const trial_count = 1500
 
@@ -15,14 +15,16 @@ const fresh_trials = 200
 // At first, a step that's this many decibels worse is still often taken.
 const first_temperature = 0.15
 
-type Trial { plan: Plan, is_too_loud: Bool, cost: F64 }
+type Trial { plan: Plan, is_too_loud: Bool, is_too_quiet: Bool, cost: F64 }
 
-fn Trial.new(take plan: Plan) -> Trial {
+// Breaking a limit adds to the cost, so the search can cross it but is drawn back.
+fn Trial.new(take plan: Plan, limits: Limits) -> Trial {
   (coverage, hang) = (Coverage.of(plan), Hang.of(plan.rig))
-  excess = max(F64(coverage.fence - plan.fence_limit), 0.0)
+  excess = max(F64(coverage.fence - limits.fence), 0.0)
+  lack = max(F64(limits.average - coverage.average), 0.0)
   buried = max(-plan.clearance(), 0.0)
-  cost = F64(coverage.unevenness) + excess + overshoot(plan, hang) + 10.0 * buried
-  Trial { plan, is_too_loud: excess > 0.0, cost }
+  cost = F64(coverage.unevenness) + excess + lack + overshoot(plan, hang) + 10.0 * buried
+  Trial { plan, is_too_loud: excess > 0.0, is_too_quiet: lack > 0.0, cost }
 }
 
 // A chain that points at the sky covers the field evenly with its spill, and wastes its sound. So
@@ -39,13 +41,16 @@ fn overshoot(plan: Plan, hang: Hang) -> F64 {
   max(least, 0.0)
 }
 
-// Any trial that keeps the fence limit beats every one that doesn't.
+// Any trial that keeps the limits beats every one that doesn't. The fence limit comes last, since
+// it's the only one that the starting angles can break. So the best trial keeps all the others.
 fn Trial.beats(self, other: Trial) -> Bool {
+  if @is_too_quiet != other.is_too_quiet { return other.is_too_quiet }
   if @is_too_loud == other.is_too_loud { @cost < other.cost } else { other.is_too_loud }
 }
 
 pub type Search {
   may_move_hook: Bool,
+  limits: Limits,
   dice: random.Rng,
   current: Trial,
   best: Trial,
@@ -53,8 +58,9 @@ pub type Search {
 }
 
 pub fn Search.new(plan: Plan, may_move_hook: Bool) -> Search {
-  start = Trial(plan)
-  Search { may_move_hook, dice: random.new(1), current: start, best: start }
+  limits = Limits.of(plan)
+  start = Trial(plan, limits)
+  Search { may_move_hook, limits, dice: random.new(1), current: start, best: start }
 }
 
 pub fn Search.is_done(self) -> Bool { @trials >= trial_count }
@@ -62,7 +68,7 @@ pub fn Search.proposal(self) -> Proposal { Proposal.of(@best.plan) }
 
 pub fn Search.advance(edit self) {
   if @is_done() { return }
-  trial = Trial(if @trials < fresh_trials { @fresh_curve() } else { @nudged() })
+  trial = Trial(if @trials < fresh_trials { @fresh_curve() } else { @nudged() }, @limits)
   temperature = first_temperature * (1.0 - F64(@trials) / F64(trial_count)).powi(2)
   @trials += 1
   if trial.beats(@best) { @best = trial }

@@ -23,12 +23,14 @@ test "each example gets a better curve, which never straightens on the way down"
 test "no pinning of a short chain beats the one that's found" {
   set_time_limit(120s)
   plan = Plan { ..plain_plan([20, 20], hole: 7), fence_limit: each(100, 80) }
-  found = Trial(tried(searched(plan), plan))
+  limits = Limits.of(plan)
+  found = Trial(tried(searched(plan), plan), limits)
   expect not found.is_too_loud
   for hole in 1..=7 {
     for i, upper in plan.rig.chain.pins {
       for lower in plan.rig.chain.pins[i..] {
-        expect not Trial(tried(Proposal { hinges: [upper, lower], hole }, plan)).beats(found)
+        other = tried(Proposal { hinges: [upper, lower], hole }, plan)
+        expect not Trial(other, limits).beats(found)
       }
     }
   }

@@ -4,7 +4,7 @@ import ./clearance
 import ../adviser
 import ../desk
 import ../rules/coverage { Coverage }
-import ../rules/proposal { Proposal }
+import ../rules/proposal { Proposal, max_loss }
 import ../rules/rig { Gain }
 import ../rules/search { trial_count }
 import ../words
@@ -47,9 +47,7 @@ view Outcome(proposal: Proposal, coverage: Coverage) {
       angles = proposal.hinges.map(hinge => words.pin(hinge)).join(" ")
       <p>
         <b>"More even: ±{coverage.unevenness} dB, with {coverage.fence} dB at the fence."</b>
-        <small>
-          "{angles} on hole {proposal.hole}, averaging {coverage.average} dB"
-        </small>
+        <small>"{angles} on hole {proposal.hole}, averaging {coverage.average} dB"</small>
         if adviser.preview is some(plan) and clearance.shortfall(plan) is some(low) {
           <small class="low">"With these angles, the chain {low}."</small>
         }
@@ -58,19 +56,27 @@ view Outcome(proposal: Proposal, coverage: Coverage) {
     }
     :too_loud => {
       <p>
-        <b>"No curve was found that keeps the fence limit."</b>
-        <small>"This one leaves {coverage.fence} dB there, so your angles stay."</small>
+        <b>"No curve was found that keeps every limit."</b>
+        <small>"This one leaves {coverage.fence} dB at the fence, so your angles stay."</small>
+        <SearchLimits/>
       </p>
       <TurnDown/>
     }
-    :no_more_even | :does_not_fit => {
+    :no_more_even | :too_quiet | :does_not_fit => {
       <p>
-        <b>"Nothing more even was found within the fence limit."</b>
+        <b>"Nothing more even was found within the limits."</b>
         <small>"The search ended at ±{coverage.unevenness} dB, so your angles stay."</small>
+        <SearchLimits/>
       </p>
       <TurnDown/>
     }
   }
+}
+
+view SearchLimits() {
+  <small>
+    "The limits are {desk.plan.fence_limit} dB at the fence, and an average at most {max_loss} dB below yours."
+  </small>
 }
 
 // If the current angles are too loud at the fence, this offers the cut in gain that would mend

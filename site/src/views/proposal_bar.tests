@@ -34,13 +34,17 @@ test "a proposal is only previewed until it's used, and can then be undone" {
   expect pinned(tab) == "1° 2° 5°" and tab.is_visible("Hole 6")
 }
 
-test "a tighter fence limit costs some evenness, and asking again finds nothing more" {
+// The second curve is 3.1 dB below the sample's average, but only 2.0 dB below the first's.
+test "a tighter fence limit costs some evenness, and asking again soon finds nothing more" {
   tab = open_with_limit(80)
+  for offer in ["±4.44 dB, with 79.2 dB", "±4.37 dB, with 78.9 dB"] {
+    search(tab)
+    expect said(tab)[0] == "More even: {offer} at the fence."
+    tab.click("Use these angles")
+  }
+
   search(tab)
-  expect said(tab)[0] == "More even: ±4.37 dB, with 78.9 dB at the fence."
-  tab.click("Use these angles")
-  search(tab)
-  expect said(tab)[0] == "Nothing more even was found within the fence limit."
+  expect said(tab)[0] == "Nothing more even was found within the limits."
   expect tab.texts(css(".bar button")) == ["Keep mine"]
 }
 
@@ -48,20 +52,20 @@ test "the hook stays put if it may not move" {
   tab = open_sample()
   tab.click("May move the hook")
   search(tab)
-  expect said(tab)[1].starts_with("20° 20° 20° on hole 6")
+  expect said(tab)[1].starts_with("0° 20° 20° on hole 6")
 }
 
 test "a quieter but less even curve can't be used" {
   tab = open_with_limit(75)
   search(tab)
-  expect said(tab)[1] == "The search ended at ±6.65 dB, so your angles stay."
+  expect said(tab)[1] == "The search ended at ±7.84 dB, so your angles stay."
   expect tab.texts(css(".bar button")) == ["Turn down 3.6 dB and retry", "Keep mine"]
 }
 
 test "if no curve keeps the fence limit, turning down does" {
   tab = open_with_limit(50)
   search(tab)
-  expect said(tab)[0] == "No curve was found that keeps the fence limit."
+  expect said(tab)[0] == "No curve was found that keeps every limit."
   expect not tab.is_visible("Use these angles")
   search(tab, button: "Turn down 28.6 dB and retry")
   expect tab.is_visible("Just within the limit") and pinned(tab) == "1° 2° 5°"
@@ -72,7 +76,11 @@ test "turning down is offered in place of a curve that throws the crowd's sound 
   expect figures(tab)[..3] == ["±5.88 dB", "90.7 dB", "77.8 dB"]
   search(tab)
   expect tab.texts(css(".bar button")) == ["Turn down 2.8 dB and retry", "Keep mine"]
-  expect said(tab)[1] == "The search ended at ±7.20 dB, so your angles stay."
+  expect said(tab) == [
+    "Nothing more even was found within the limits.",
+    "The search ended at ±7.20 dB, so your angles stay.",
+    "The limits are 75.0 dB at the fence, and an average at most 3.0 dB below yours.",
+  ]
   expect saved(tab) == small_rig() and tab.is_disabled("Undo")
 }
 
@@ -120,10 +128,10 @@ test "a search ends without a proposal if it's stopped, or if the chain changes"
 }
 
 // The keys still work during a drag, so a search can start from its draft.
-fn search_while_dragging(tab: BrowserTab) {
+fn search_while_dragging(tab: BrowserTab, angles: Str) {
   tab.press_in("Propose angles", "enter")
   expect becomes_true(10s, () => tab.is_visible("Use these angles"))
-  expect said(tab)[1].starts_with("20° 20° 20° on hole 6")
+  expect said(tab)[1].starts_with("{angles} on hole 6")
 }
 
 // The drag moves the fence away. Where it really is, this proposal leaves 78.9 dB.
@@ -133,7 +141,7 @@ test "a proposal for a draft goes with it, since it may be too loud for the plan
   tab.point_at(css("#field"), 703.8, 242.6)
   tab.pointer_down()
   tab.point_at(css("#field"), 768.0, 298.0)
-  search_while_dragging(tab)
+  search_while_dragging(tab, "10° 20° 20°")
   tab.press("escape")
   tab.pointer_up()
   expect tab.texts(css(".bar button")) == ["Propose angles"]
@@ -145,10 +153,10 @@ test "a proposal that's offered in the middle of a drag is used when its button 
   tab = open_plan(plain_plan([0, 0, 20], hole: 4))
   tab.click("May move the hook")
   pull(tab, css("#chain .hook"), -28.0)
-  search_while_dragging(tab)
+  search_while_dragging(tab, "0° 20° 20°")
   tab.press_in("Use these angles", "enter")
   tab.pointer_up()
-  expect saved(tab) == plain_plan([20, 20, 20], hole: 6)
+  expect saved(tab) == plain_plan([0, 20, 20], hole: 6)
   tab.click("Undo")
   expect saved(tab) == plain_plan([0, 0, 20], hole: 6)
   tab.click("Undo")
