@@ -3,7 +3,7 @@ import ./chain { Angle, Chain, Kind }
 import ./examples { Example }
 import ./field { Field, Mark }
 import ./plan { Plan }
-import ./rig { Frame, Hole, Model, Rig }
+import ./rig { Frame, Hole, HookHeight, Model, Rig }
 
 // Each cabinet is 40 cm high and 60 cm deep. The frame is as deep, and hole 4 is its middle.
 pub fn plain_rig(hinges: [Angle], hole: Hole = 4) -> Rig {
@@ -44,6 +44,14 @@ pub fn small_rig() -> Plan {
   var plan = Plan { ..Example.festival.plan(), fence_limit: 75 }
   plan.rig.chain = Chain.of(plan.rig.chain.pins, [:c, :c, :c, :c], [2, 2, 2])
   (plan.rig.frame.hole, plan.rig.hook_height) = (11, 4.5)
+  plan
+}
+
+// The Festival's chain in an even arc, whose lowest corner is 3.72 m below its hook.
+pub fn low_rig(hook_height: HookHeight) -> Plan {
+  var plan = Plan { ..Example.festival.plan(), fence_limit: 100 }
+  for i in 0..plan.rig.chain.hinges.size { plan.rig.chain.bend(i, 5) }
+  (plan.rig.frame.hole, plan.rig.hook_height) = (16, hook_height)
   plan
 }
 

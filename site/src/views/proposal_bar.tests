@@ -1,9 +1,10 @@
 // The figures for each pinning here were checked with reference/model.py.
 import test_tabs { BrowserTab, becomes_true, css, open_tab, wait }
 import ../pages { drawn, enter, figures, lean, open_plan, open_sample, pinned, pull, saved }
+import ../rules/coverage { Coverage }
 import ../rules/plan { Plan }
 import ../rules/rig { HookHeight, Loudness }
-import ../rules/samples { plain_plan, small_rig }
+import ../rules/samples { low_rig, plain_plan, small_rig }
 
 with test_tabs
 
@@ -189,4 +190,31 @@ test "using an offer brings no warning that the offer didn't give" {
   for i, alert in alerts {
     expect warned[i].contains(alert.cut_text(". ").0.replace("The", "the"))
   }
+}
+
+fn lowest_corner(tab: BrowserTab) -> F64 {
+  tab.click("Pinning sheet")
+  meters = tab.texts(css("dialog .facts dd"))[4].replace(" m", "")
+  tab.click("Close")
+  meters.to_float() else panic("the sheet has no lowest corner")
+}
+
+test "a good curve is offered that keeps the chain 2.5 m up, though a lower one is more even" {
+  set_time_limit(2m)
+  tab = open_plan(low_rig(6.5))
+  expect figures(tab)[0] == "±5.14 dB" and lowest_corner(tab) == 2.78
+  search(tab)
+  expect tab.count(css(".bar .low")) == 0
+  tab.click("Use these angles")
+  expect lowest_corner(tab) >= 2.5 and Coverage.of(saved(tab)).unevenness <= 3
+}
+
+test "a chain that's already too low is offered no lower a curve, with the warning" {
+  set_time_limit(2m)
+  tab = open_plan(low_rig(6))
+  expect figures(tab)[0] == "±5.24 dB" and lowest_corner(tab) == 2.28
+  search(tab)
+  expect tab.has_text(css(".bar .low"), "With these angles, the chain hangs only")
+  tab.click("Use these angles")
+  expect lowest_corner(tab) >= 2.28 and Coverage.of(saved(tab)).unevenness < 5.24
 }
