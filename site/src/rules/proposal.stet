@@ -63,6 +63,9 @@ pub fn adopt(edit plan: Plan, proposal: Proposal) -> Verdict {
   // The plan changes only to one that's more even, and keeps the limits that it had before.
   claim plan == old plan or is_improvement(plan, old plan)
 
+  // Whatever the rule says, a chain that people could walk under is still one.
+  claim if (old plan).clearance() >= 2.5 { plan.clearance() >= 2.5 }
+
   // A proposal like that is always taken, just as it was offered, and any other changes nothing.
   claim (result == :better)
     == (proposal.tried_on(old plan) is some(tried) and is_improvement(tried, old plan))
@@ -84,4 +87,5 @@ pub spec fn is_improvement(after: Plan, before: Plan) -> Bool {
   Coverage.of(after).unevenness < Coverage.of(before).unevenness
     and Coverage.of(after).fence <= before.fence_limit
     and Coverage.of(before).average - Coverage.of(after).average <= 3.0
+    and (after.clearance() >= 2.5 or after.clearance() >= before.clearance())
 }

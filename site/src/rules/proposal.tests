@@ -1,3 +1,5 @@
+import ./field { Height, Mark }
+import ./hang { Hang }
 import ./rig { Tenths }
 import ./samples { mixed_plan, plain_plan, small_rig }
 import ./slow_estimate
@@ -94,6 +96,35 @@ test "the crowd never loses over 3.0 dB to a proposal, by the slow estimate" {
   }
 
   expect has_met_a_shade_over
+}
+
+// The claims trust Plan.clearance, so this measures from the barrier's ground for itself. The hook
+// goes up in steps, from where both chains are too low to where neither is.
+test "a proposal is refused for its height just when it comes down under 2.5 m" (
+  from: [Pick; 4],
+  to: [Pick; 4],
+  hole: Pick,
+  is_sunken: Bool,
+) {
+  set_time_limit(120s)
+  ground: Height = if is_sunken { -1.5 } else { 3 }
+  var before = mixed_plan()
+  before.field.move(0, Mark(10, ground))
+  for i, pick in from { before.rig.chain.bend(i, before.rig.chain.pins[pick]) }
+  proposal = Proposal { hinges: to.map(i => before.rig.chain.pins[i]), hole: hole + 1 }
+  for tenths in 40..=50 {
+    before.rig.hook_height = ground + Tenths.units(tenths)
+    tried = proposal.tried_on(before) else panic("the proposal doesn't fit")
+    (was, would_be) = (Coverage.of(before), Coverage.of(tried))
+    sounds_right = would_be.unevenness < was.unevenness
+      and would_be.fence <= before.fence_limit
+      and would_be.average >= was.average - 3
+    lowest = Hang.of(tried.rig).lowest()
+    comes_down = lowest < F64(ground) + 2.5 and lowest < Hang.of(before.rig).lowest()
+    var plan = copy before
+    _ = adopt(edit plan, proposal)
+    expect plan == if sounds_right and not comes_down { tried } else { before }
+  }
 }
 
 type Pick = Int where 0 <= it <= 5
