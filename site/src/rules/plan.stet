@@ -4,6 +4,9 @@ import ./field { Field }
 import ./hang { Hang }
 import ./rig { Loudness, Rig, Tenths }
 
+// A chain's lowest corner should be this many meters above the ground.
+pub const headroom = 2.5
+
 pub data Plan is Json { title: Text, rig: Rig, field: Field, fence_limit: Loudness }
 
 // These two are in meters above the ground below the hook, which is where a crew measures from.

@@ -2,7 +2,7 @@
 // only this file decides.
 import ./chain { Angle }
 import ./coverage { Coverage }
-import ./plan { Plan }
+import ./plan { Plan, headroom }
 import ./rig { Frame, Rig, Tenths }
 
 // How many decibels a proposal may take off the crowd's average level.
@@ -11,14 +11,18 @@ pub const max_loss: Tenths = 3
 // The angles go with a hole for the hook, since the two together set where the chain points.
 pub data Proposal { hinges: List<Angle>, hole: Int }
 
-pub type Verdict = better | no_more_even | too_loud | too_quiet | does_not_fit
+pub type Verdict = better | no_more_even | too_loud | too_quiet | too_low | does_not_fit
 
-// What a proposal has to keep to replace a plan's angles: the most at the fence, and the least that
-// the crowd gets on average.
-pub data Limits { fence: Tenths, average: Tenths }
+// What a proposal has to keep to replace a plan's angles: the most at the fence, the least that
+// the crowd gets on average, and the least room below the chain, in meters.
+pub data Limits { fence: Tenths, average: Tenths, clearance: F64 }
 
 pub fn Limits.of(plan: Plan) -> Limits {
-  Limits { fence: plan.fence_limit, average: Coverage.of(plan).average - max_loss }
+  Limits {
+    fence: plan.fence_limit,
+    average: Coverage.of(plan).average - max_loss,
+    clearance: if plan.clearance() < headroom { plan.clearance() } else { headroom },
+  }
 }
 
 pub fn Proposal.of(plan: Plan) -> Proposal {
@@ -52,11 +56,12 @@ pub spec fn differs_only_in_pinning(a: Plan, b: Plan) -> Bool {
 
 // Both plans are estimated afresh, so a proposal that was made for an earlier plan gets no credit.
 pub fn Proposal.verdict(self, plan: Plan) -> Verdict {
-  proposed = Coverage.of(@tried_on(plan) else return :does_not_fit)
-  limits = Limits.of(plan)
+  tried = @tried_on(plan) else return :does_not_fit
+  (proposed, limits) = (Coverage.of(tried), Limits.of(plan))
   if proposed.fence > limits.fence { return :too_loud }
   if proposed.unevenness >= Coverage.of(plan).unevenness { return :no_more_even }
-  if proposed.average < limits.average { :too_quiet } else { :better }
+  if proposed.average < limits.average { return :too_quiet }
+  if tried.clearance() >= limits.clearance { :better } else { :too_low }
 }
 
 pub fn adopt(edit plan: Plan, proposal: Proposal) -> Verdict {

@@ -12,19 +12,24 @@ pub const trial_count = 1500
 // The first trials are fresh curves, so that a poor start doesn't hold the search back.
 const fresh_trials = 200
 
+// The last ones all start from the best so far, which the search may have wandered away from.
+const polishing_trials = 200
+
 // At first, a step that's this many decibels worse is still often taken.
 const first_temperature = 0.15
 
-type Trial { plan: Plan, is_too_loud: Bool, is_too_quiet: Bool, cost: F64 }
+// A trial that's too quiet for the crowd or hangs too low is ruled out, and the search never goes
+// on from it. It may go on from one that's too loud, as the starting angles themselves may be.
+type Trial { plan: Plan, is_too_loud: Bool, is_ruled_out: Bool, cost: F64 }
 
-// Breaking a limit adds to the cost, so the search can cross it but is drawn back.
 fn Trial.new(take plan: Plan, limits: Limits) -> Trial {
   (coverage, hang) = (Coverage.of(plan), Hang.of(plan.rig))
   excess = max(F64(coverage.fence - limits.fence), 0.0)
-  lack = max(F64(limits.average - coverage.average), 0.0)
-  buried = max(-plan.clearance(), 0.0)
-  cost = F64(coverage.unevenness) + excess + lack + overshoot(plan, hang) + 10.0 * buried
-  Trial { plan, is_too_loud: excess > 0.0, is_too_quiet: lack > 0.0, cost }
+  clearance = plan.clearance()
+  is_ruled_out = coverage.average < limits.average or clearance < limits.clearance
+  buried = max(-clearance, 0.0)
+  cost = F64(coverage.unevenness) + excess + overshoot(plan, hang) + 10.0 * buried
+  Trial { plan, is_too_loud: excess > 0.0, is_ruled_out, cost }
 }
 
 // A chain that points at the sky covers the field evenly with its spill, and wastes its sound. So
@@ -41,10 +46,8 @@ fn overshoot(plan: Plan, hang: Hang) -> F64 {
   max(least, 0.0)
 }
 
-// Any trial that keeps the limits beats every one that doesn't. The fence limit comes last, since
-// it's the only one that the starting angles can break. So the best trial keeps all the others.
+// Any trial that keeps the fence limit beats every one that doesn't.
 fn Trial.beats(self, other: Trial) -> Bool {
-  if @is_too_quiet != other.is_too_quiet { return other.is_too_quiet }
   if @is_too_loud == other.is_too_loud { @cost < other.cost } else { other.is_too_loud }
 }
 
@@ -68,9 +71,11 @@ pub fn Search.proposal(self) -> Proposal { Proposal.of(@best.plan) }
 
 pub fn Search.advance(edit self) {
   if @is_done() { return }
+  if @trials >= trial_count - polishing_trials { @current = @best }
   trial = Trial(if @trials < fresh_trials { @fresh_curve() } else { @nudged() }, @limits)
   temperature = first_temperature * (1.0 - F64(@trials) / F64(trial_count)).powi(2)
   @trials += 1
+  if trial.is_ruled_out { return }
   if trial.beats(@best) { @best = trial }
   if trial.cost <= @current.cost - temperature * @dice.float().ln() { @current = trial }
 }

@@ -1,5 +1,5 @@
 import ./examples { Example }
-import ./samples { AnyPlan, plain_plan }
+import ./samples { AnyPlan, low_rig, plain_plan }
 
 fn searched(plan: Plan, may_move_hook: Bool = true) -> Proposal {
   var search = Search(plan, may_move_hook)
@@ -13,26 +13,49 @@ fn tried(proposal: Proposal, plan: Plan) -> Plan {
 
 test "each example gets a better curve, which never straightens on the way down" {
   set_time_limit(120s)
-  for example in Example.all {
-    proposal = searched(example.plan())
-    expect proposal.verdict(example.plan()) == :better
-    expect proposal.hinges == proposal.hinges.sorted()
-  }
+  (example, at_worst) = each((Example.festival, 1.70), (:amphitheater, 0.80), (:square, 1.05))
+  proposal = searched(example.plan())
+  expect proposal.verdict(example.plan()) == :better
+  expect proposal.hinges == proposal.hinges.sorted()
+  expect F64(Coverage.of(tried(proposal, example.plan())).unevenness) <= at_worst
 }
 
-test "no pinning of a short chain beats the one that's found" {
+// At 3.9 m the chain can't come down much, and at 3 m not at all.
+test "no pinning of a short chain that keeps the limits beats the one that's found" {
   set_time_limit(120s)
-  plan = Plan { ..plain_plan([20, 20], hole: 7), fence_limit: each(100, 80) }
+  var plan = Plan { ..plain_plan([20, 20], hole: 7), fence_limit: each(100, 80) }
+  plan.rig.hook_height = each(10, 3.9, 3)
   limits = Limits.of(plan)
   found = Trial(tried(searched(plan), plan), limits)
-  expect not found.is_too_loud
+  expect not found.is_too_loud and not found.is_ruled_out
   for hole in 1..=7 {
     for i, upper in plan.rig.chain.pins {
       for lower in plan.rig.chain.pins[i..] {
-        other = tried(Proposal { hinges: [upper, lower], hole }, plan)
-        expect not Trial(other, limits).beats(found)
+        other = Trial(tried(Proposal { hinges: [upper, lower], hole }, plan), limits)
+        expect other.is_ruled_out or not other.beats(found)
       }
     }
+  }
+}
+
+// The curve that's given here only just keeps the limit, with its lowest corner at 2.502 m.
+test "the search gets as close to the height limit as a known good curve does" {
+  set_time_limit(120s)
+  plan = low_rig(6.5)
+  known = Proposal { hinges: [0, 0, 0, 0, 0, 0, 7.5, 10, 10, 10, 10], hole: 11 }
+  expect known.verdict(plan) == :better and Coverage.of(tried(known, plan)).unevenness == 2.10
+  found = searched(plan)
+  expect found.verdict(plan) == :better and Coverage.of(tried(found, plan)).unevenness <= 2.10
+}
+
+test "whatever the plan, the search holds no curve that's too quiet or too low" (plan: Plan) {
+  set_time_limit(120s)
+  var search = Search(plan, true)
+  for _ in 0..20 {
+    search.advance()
+    held = tried(search.proposal(), plan)
+    expect Coverage.of(plan).average - Coverage.of(held).average <= 3
+    expect held.clearance() >= 2.5 or held.clearance() >= plan.clearance()
   }
 }
 

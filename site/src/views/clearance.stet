@@ -1,8 +1,6 @@
 // The warning for a chain that hangs too low over the ground below its hook.
 import ../desk
-import ../rules/plan { Plan }
-
-const headroom = 2.5
+import ../rules/plan { Plan, headroom }
 
 // Returns the words that follow "the chain", or none if there's room below it.
 pub fn shortfall(plan: Plan) -> Text? {

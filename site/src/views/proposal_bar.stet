@@ -4,6 +4,7 @@ import ./clearance
 import ../adviser
 import ../desk
 import ../rules/coverage { Coverage }
+import ../rules/plan { headroom }
 import ../rules/proposal { Proposal, max_loss }
 import ../rules/rig { Gain }
 import ../rules/search { trial_count }
@@ -62,7 +63,7 @@ view Outcome(proposal: Proposal, coverage: Coverage) {
       </p>
       <TurnDown/>
     }
-    :no_more_even | :too_quiet | :does_not_fit => {
+    :no_more_even | :too_quiet | :too_low | :does_not_fit => {
       <p>
         <b>"Nothing more even was found within the limits."</b>
         <small>"The search ended at ±{coverage.unevenness} dB, so your angles stay."</small>
@@ -75,7 +76,9 @@ view Outcome(proposal: Proposal, coverage: Coverage) {
 
 view SearchLimits() {
   <small>
-    "The limits are {desk.plan.fence_limit} dB at the fence, and an average at most {max_loss} dB below yours."
+    "The limits are {desk.plan.fence_limit} dB at the fence, "
+    "an average at most {max_loss} dB below yours, "
+    "and a chain that's at least {headroom} m up or no lower than yours."
   </small>
 }
 

@@ -1,6 +1,7 @@
 // The figures for each pinning here were checked with reference/model.py.
 import test_tabs { BrowserTab, becomes_true, css, open_tab, wait }
 import ../pages { drawn, enter, figures, lean, open_plan, open_sample, pinned, pull, saved }
+import ../rules/chain { Angle }
 import ../rules/coverage { Coverage }
 import ../rules/plan { Plan }
 import ../rules/rig { HookHeight, Loudness }
@@ -67,6 +68,7 @@ test "if no curve keeps the fence limit, turning down does" {
   tab = open_with_limit(50)
   search(tab)
   expect said(tab)[0] == "No curve was found that keeps every limit."
+  expect said(tab)[2].starts_with("The limits are 50.0 dB at the fence, an average at most 3.0 dB")
   expect not tab.is_visible("Use these angles")
   search(tab, button: "Turn down 28.6 dB and retry")
   expect tab.is_visible("Just within the limit") and pinned(tab) == "1° 2° 5°"
@@ -79,8 +81,9 @@ test "turning down is offered in place of a curve that throws the crowd's sound 
   expect tab.texts(css(".bar button")) == ["Turn down 2.8 dB and retry", "Keep mine"]
   expect said(tab) == [
     "Nothing more even was found within the limits.",
-    "The search ended at ±7.20 dB, so your angles stay.",
-    "The limits are 75.0 dB at the fence, and an average at most 3.0 dB below yours.",
+    "The search ended at ±7.21 dB, so your angles stay.",
+    "The limits are 75.0 dB at the fence, an average at most 3.0 dB below yours, "
+      + "and a chain that's at least 2.5 m up or no lower than yours.",
   ]
   expect saved(tab) == small_rig() and tab.is_disabled("Undo")
 }
@@ -164,23 +167,24 @@ test "a proposal that's offered in the middle of a drag is used when its button 
   expect saved(tab) == plain_plan([0, 0, 20], hole: 4)
 }
 
-// Curled up like this, the chain's foot is 1.56 m below its hook. A straighter one hangs lower.
-fn open_curled(hook_height: HookHeight) -> BrowserTab {
-  var plan = plain_plan([20, 20, 20, 20, 20], hole: 6)
+// Curled up at 20°, the chain's foot is 1.56 m below its hook. A straighter one hangs lower.
+fn open_curled(pin: Angle, hook_height: HookHeight) -> BrowserTab {
+  var plan = plain_plan(List.filled(5, pin), hole: 6)
   plan.rig.hook_height = hook_height
   open_plan(plan)
 }
 
-test "an offer that would bring the chain down to head height says so" {
-  tab = open_curled(4.9)
+test "nothing is offered if every more even curve would bring a low chain further down" {
+  tab = open_curled(20, 3)
   search(tab)
-  expect tab.count(css("main .alert")) == 0 and tab.is_visible("Use these angles")
-  expect tab.has_text(css(".bar"), "only 2.4 m above the ground")
+  expect said(tab)[0] == "Nothing more even was found within the limits."
+  expect tab.texts(css(".bar button")) == ["Keep mine"]
 }
 
 test "using an offer brings no warning that the offer didn't give" {
   set_time_limit(2m)
-  tab = open_curled(each(2.4, 3, 4.9, 5, 10))
+  hook_height: HookHeight = each(2.4, 3, 4.9, 5, 10)
+  tab = open_curled(if hook_height > 3 { 20 } else { 5 }, hook_height)
   search(tab)
   warned = tab.texts(css(".bar .low"))
   tab.click("Use these angles")
@@ -214,7 +218,7 @@ test "a chain that's already too low is offered no lower a curve, with the warni
   tab = open_plan(low_rig(6))
   expect figures(tab)[0] == "±5.24 dB" and lowest_corner(tab) == 2.28
   search(tab)
-  expect tab.has_text(css(".bar .low"), "With these angles, the chain hangs only")
+  expect tab.has_text(css(".bar .low"), "With these angles, the chain hangs only 2.3 m above")
   tab.click("Use these angles")
   expect lowest_corner(tab) >= 2.28 and Coverage.of(saved(tab)).unevenness < 5.24
 }
