@@ -1,10 +1,23 @@
 import json
-import test_tabs
+import test_tabs { BrowserTab, css, open_tab }
 import ../pages { enter, figures, open_plan, open_sample, pinned, saved }
+import ../rules/examples { Example }
 import ../rules/plan { Plan }
-import ../rules/samples { mixed_plan }
+import ../rules/samples { mixed_plan, small_rig }
 
 with test_tabs
+
+fn choose_example(tab: BrowserTab, example: Example) {
+  tab.click("Plans")
+  tab.click("Example: {example.title}")
+}
+
+fn choose_file(tab: BrowserTab, text: Str) {
+  tab.add_file("other.json", "application/json", text.bytes)
+  tab.type("Plan file", "other.json")
+}
+
+fn question(tab: BrowserTab) -> List<Text> { tab.texts(css("dialog h2, dialog p")) }
 
 test "a plan that's saved to a file opens as it was" {
   tab = open_sample()
@@ -30,6 +43,41 @@ test "the file has the whole of a mixed plan" {
   tab.click("Save to a file")
   file = tab.downloads()[0]
   expect file.name == "hang.json" and json.try_decode<Plan>(file.text()) == plan
+}
+
+test "looking at an example doesn't cost me my plan" {
+  tab = open_plan(small_rig())
+  choose_example(tab, :square)
+  expect saved(tab) == small_rig() and question(tab)[0] == "Replace “Festival field”?"
+  expect question(tab)[1].starts_with("“Town square” will take its place")
+  tab.press("escape")
+  expect question(tab).is_empty() and tab.is_disabled("Undo")
+  tab.reload()
+  expect saved(tab) == small_rig() and pinned(tab) == "2° 2° 2°"
+
+  choose_example(tab, :square)
+  tab.click("Save to a file, then open")
+  expect tab.downloads().map(file => json.try_decode<Plan>(file.text())) == [some(small_rig())]
+  expect saved(tab) == Example.square.plan() and tab.is_visible("8 cabinets")
+  tab.click("Undo")
+  expect saved(tab) == small_rig() and tab.is_disabled("Undo")
+}
+
+test "an example gives way at once, until it's changed" {
+  tab = open_tab("/")
+  choose_example(tab, :square)
+  expect question(tab).is_empty() and tab.value("Name of this hang") == "Town square"
+  enter(tab, "Name of this hang", "Friday")
+  for _ in 0..2 {
+    choose_file(tab, json.encode(mixed_plan()))
+    expect tab.value("Name of this hang") == "Friday" and question(tab)[0] == "Replace “Friday”?"
+    tab.click("Cancel")
+  }
+
+  choose_file(tab, `{}`)
+  expect tab.is_visible("That file isn't a valid plan, so nothing has changed.")
+  expect question(tab).is_empty()
+    and saved(tab) == Plan { ..Example.square.plan(), title: "Friday" }
 }
 
 test "opening an example by mistake can be undone" {
