@@ -8,7 +8,11 @@ limits site
   // only way in is desk.use_proposal, where the rule is proved.
   only site/src/adviser may use site/src/rules/search.stet
   only site/src/views/proposal_bar, site/src/views/level_chart, site/src/views/hardware may use site/src/adviser.stet
-  only site/src/settings/, site/src/views/chain_view, site/src/views/field_view, site/src/views/plan_menu may use site/src/desk.change, site/src/desk.drag_to
+  only site/src/settings/, site/src/views/chain_view, site/src/views/field_view may use site/src/desk.change, site/src/desk.drag_to
   only site/src/desk may use Storage
+
+  // Nor may the modules that can get hold of another plan, so its only way in is desk.replace_plan.
+  only site/src/desk, site/src/opener, site/src/views/plan_menu may use site/src/rules/examples.stet
+  only site/src/opener, site/src/views/plan_menu may use Files, site/src/opener.stet
 
 ui site/

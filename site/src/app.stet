@@ -2,6 +2,7 @@ import router
 import widgets/toasts
 import widgets/tooltips
 import ./desk
+import ./opener
 import ./settings/settings { Settings }
 import ./views/chain_view { ChainView }
 import ./views/clearance { ClearanceWarning }
@@ -12,6 +13,9 @@ import ./views/plan_menu { PlanMenu }
 import ./views/proposal_bar { ProposalBar }
 import ./views/sheet_view { SheetDialog, SheetOnPaper }
 import ./views/toolbar
+
+// Nothing goes around the claims on when another plan may be opened.
+claim never uses desk.replace_plan except [opener.open]
 
 view Page() {
   var is_sheet_open = false

@@ -45,6 +45,10 @@ pub fn change(make_change: fn(edit Plan)) {
 }
 
 pub fn set_gain(gain: Gain) { change(plan => plan.rig.gain = gain) }
+pub fn set_title(title: Str) { change(plan => plan.title = title) }
+
+// This is the only way from an example or a file into the plan.
+pub fn replace_plan(other: Plan) { change(plan => plan = copy other) }
 
 // This is the only way from a proposal into the plan.
 pub fn use_proposal(proposal: Proposal) {

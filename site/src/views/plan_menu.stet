@@ -4,6 +4,7 @@ import json
 import widgets/menus
 import widgets/toasts
 import ../desk
+import ../opener
 import ../rules/examples { Example }
 import ../rules/plan { Plan }
 
@@ -15,7 +16,7 @@ pub view PlanMenu() {
     aria-label="Name of this hang"
     placeholder="Name this hang"
     value={desk.plan.title}
-    on.change={desk.change(plan => plan.title = value)}
+    on.change={desk.set_title(value)}
   />
   <menus.Menu class="ghost">
     view label() { "Plans" <Icon name={icons.chevron_down}/> }
@@ -23,7 +24,7 @@ pub view PlanMenu() {
     <menus.MenuItem on.click={Window.click_match("#plan-file", 0)}>"Open a file…"</menus.MenuItem>
     <hr/>
     for example in Example.all {
-      <menus.MenuItem on.click={start_from(example.plan())}>
+      <menus.MenuItem on.click={opener.open(example.plan())}>
         "Example: {example.title}"
       </menus.MenuItem>
     }
@@ -42,12 +43,6 @@ pub view PlanMenu() {
   />
 }
 
-fn start_from(other: Plan) {
-  if other == desk.plan { return }
-  desk.change(plan => plan = copy other)
-  toasts.show("Opened “{other.title}”. Undo brings back the plan that you had.")
-}
-
 fn download() {
   name: Text = if desk.plan.title.is_blank() { "hang" } else { desk.plan.title.trim() }
   Files.download(Files.from_bytes("{name}.json", "application/json", json.encode(desk.plan)))
@@ -59,7 +54,7 @@ action open(file: File) {
   text = await Files.read_text(file)
   @files_read += 1
   match json.try_decode<Plan>(text else "") {
-    some(plan) => start_from(plan)
+    some(plan) => opener.open(plan)
     none => toasts.show("That file isn't a valid plan, so nothing has changed.", kind: :error)
   }
 }
