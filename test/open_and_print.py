@@ -72,6 +72,7 @@ with (
     # A browser reports no change when the same file is chosen twice, unless the page sees to it.
     tab.click("Plans")
     tab.click("Example: Town square")
+    tab.click("Open without saving")
     wait_for_title(tab, "Town square")
     open_file(tab, file.name)
 

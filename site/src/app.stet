@@ -9,13 +9,13 @@ import ./views/clearance { ClearanceWarning }
 import ./views/field_view { FieldView }
 import ./views/figures { Figures }
 import ./views/level_chart { LevelChart }
-import ./views/plan_menu { PlanMenu }
+import ./views/plan_menu { OpenQuestion, PlanMenu }
 import ./views/proposal_bar { ProposalBar }
 import ./views/sheet_view { SheetDialog, SheetOnPaper }
 import ./views/toolbar
 
 // Nothing goes around the claims on when another plan may be opened.
-claim never uses desk.replace_plan except [opener.open]
+claim never uses desk.replace_plan except [opener.open, opener.answer]
 
 view Page() {
   var is_sheet_open = false
@@ -59,6 +59,7 @@ view Page() {
       <Settings/>
     </main>
     if @is_sheet_open { <SheetDialog on.close={@is_sheet_open = false}/> } else { <SheetOnPaper/> }
+    <OpenQuestion/>
     <toasts.ToastList/>
     <tooltips.Tooltips/>
   </div>

@@ -1,8 +1,15 @@
-// Puts an example or a file's plan in place of the one on the desk.
+// Puts an example or a file's plan in place of the one on the desk, and asks first if that would
+// lose someone's work.
+import json
 import widgets/toasts
 import ./desk
 import ./rules/examples { Example }
 import ./rules/plan { Plan }
+
+pub type Answer = save_first | discard | cancel
+
+// The plan that will be opened if the person agrees.
+pub var waiting: Plan? = none
 
 pub fn open(other: Plan) {
   // Without an answer, only an example that's unchanged is ever replaced.
@@ -11,6 +18,31 @@ pub fn open(other: Plan) {
   }
 
   if other == desk.plan { return }
+  is_example = Example.all.any(example => desk.plan == example.plan())
+  if is_example { start_from(other) } else { @waiting = other }
+}
+
+pub fn answer(choice: Answer) {
+  // Only the plan that was asked about is opened, and never before a file that was asked for.
+  claim before desk.replace_plan(next) {
+    old @waiting == next and (choice == :discard or (choice == :save_first and download returned _))
+  }
+
+  // Cancelling leaves the plan and its history alone.
+  claim if choice == :cancel { desk.change never called }
+
+  other = @waiting.take() else return
+  if choice == :cancel { return }
+  if choice == :save_first { download() }
+  start_from(other)
+}
+
+fn start_from(other: Plan) {
   desk.replace_plan(other)
   toasts.show("Opened “{other.title}”. Undo brings back the plan that you had.")
+}
+
+pub fn download() {
+  name: Text = if desk.plan.title.is_blank() { "hang" } else { desk.plan.title.trim() }
+  Files.download(Files.from_bytes("{name}.json", "application/json", json.encode(desk.plan)))
 }

@@ -1,6 +1,7 @@
 // The plan's name, and the menu that saves it to a file or starts from another.
 import icons { Icon }
 import json
+import widgets/dialog
 import widgets/menus
 import widgets/toasts
 import ../desk
@@ -20,7 +21,7 @@ pub view PlanMenu() {
   />
   <menus.Menu class="ghost">
     view label() { "Plans" <Icon name={icons.chevron_down}/> }
-    <menus.MenuItem on.click={download()}>"Save to a file"</menus.MenuItem>
+    <menus.MenuItem on.click={opener.download()}>"Save to a file"</menus.MenuItem>
     <menus.MenuItem on.click={Window.click_match("#plan-file", 0)}>"Open a file…"</menus.MenuItem>
     <hr/>
     for example in Example.all {
@@ -43,9 +44,32 @@ pub view PlanMenu() {
   />
 }
 
-fn download() {
-  name: Text = if desk.plan.title.is_blank() { "hang" } else { desk.plan.title.trim() }
-  Files.download(Files.from_bytes("{name}.json", "application/json", json.encode(desk.plan)))
+fn name_of(plan: Plan) -> Text {
+  if plan.title.is_blank() { "“Unnamed hang”" } else { "“{plan.title}”" }
+}
+
+// This names the plan that's on the desk now, which another tab may have changed.
+pub view OpenQuestion() {
+  other = opener.waiting else return
+
+  <dialog.AlertDialog
+    class="question"
+    aria-labelledby="question-title"
+    aria-describedby="question-detail"
+    on.close={opener.answer(:cancel)}
+  >
+    <h2 id="question-title">"Replace {name_of(desk.plan)}?"</h2>
+    <p id="question-detail">
+      "{name_of(other)} will take its place, since this browser keeps only one plan."
+    </p>
+    <footer>
+      <button class="primary" on.click={opener.answer(:save_first)}>
+        "Save to a file, then open"
+      </button>
+      <button on.click={opener.answer(:discard)}>"Open without saving"</button>
+      <button autofocus on.click={opener.answer(:cancel)}>"Cancel"</button>
+    </footer>
+  </dialog.AlertDialog>
 }
 
 action open(file: File) {

@@ -27,6 +27,7 @@ test "a plan that's saved to a file opens as it was" {
   tab.click("Save to a file")
   tab.click("Plans")
   tab.click("Example: Town square")
+  tab.click("Open without saving")
   expect tab.is_visible("8 cabinets")
 
   file = tab.downloads()[0]
@@ -84,6 +85,7 @@ test "opening an example by mistake can be undone" {
   tab = open_sample()
   tab.click("Plans")
   tab.click("Example: Hillside amphitheater")
+  tab.click("Open without saving")
   tab.click("Undo")
   expect pinned(tab) == "1° 2° 5°"
 }
