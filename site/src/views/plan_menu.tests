@@ -1,9 +1,9 @@
 import json
 import test_tabs { BrowserTab, css, open_tab }
-import ../pages { enter, figures, open_plan, open_sample, pinned, saved }
+import ../pages { enter, figures, open_plan, open_sample, pinned, pull, saved }
 import ../rules/examples { Example }
 import ../rules/plan { Plan }
-import ../rules/samples { mixed_plan, small_rig }
+import ../rules/samples { mixed_plan, plain_plan, small_rig }
 
 with test_tabs
 
@@ -79,6 +79,55 @@ test "an example gives way at once, until it's changed" {
   expect tab.is_visible("That file isn't a valid plan, so nothing has changed.")
   expect question(tab).is_empty()
     and saved(tab) == Plan { ..Example.square.plan(), title: "Friday" }
+}
+
+test "the question comes just when the plan isn't an example, or the one being opened" {
+  set_time_limit(2m)
+  louder = Plan { ..Example.square.plan(), fence_limit: 85.1 }
+  plans = Example.all.map(it => it.plan()) + [louder, mixed_plan()]
+  (from, to) = (each(0..5), each(2, 3))
+  tab = open_plan(plans[from])
+  if to == 2 { choose_example(tab, :square) } else { choose_file(tab, json.encode(louder)) }
+  is_asked = from >= 3 and from != to
+  expect tab.is_visible("Cancel") == is_asked
+    and saved(tab) == plans[if is_asked { from } else { to }]
+  if is_asked { tab.click("Open without saving") }
+  expect saved(tab) == plans[to] and question(tab).is_empty() and tab.downloads().is_empty()
+}
+
+test "cancelling leaves Undo and Redo as they were, and is what a second Enter does" {
+  tab = open_sample()
+  tab.click("Add a cabinet")
+  tab.click("Undo")
+  choose_example(tab, :festival)
+  tab.press(each("escape", "enter"))
+  expect question(tab).is_empty() and tab.is_focused("Plans") and tab.downloads().is_empty()
+  expect saved(tab) == plain_plan([1, 2, 5], hole: 6) and tab.is_disabled("Undo")
+  tab.click("Redo")
+  expect pinned(tab) == "1° 2° 5° 5°"
+}
+
+test "the question is about the plan as it is now, if another tab has changed it" {
+  tab = open_plan(Plan { ..mixed_plan(), title: " " })
+  choose_example(tab, :square)
+  expect question(tab)[0] == "Replace “Unnamed hang”?"
+  enter(open_tab("/"), "Name of this hang", "Main right")
+  expect question(tab)[0] == "Replace “Main right”?"
+  tab.click("Save to a file, then open")
+  expect json.try_decode<Plan>(tab.downloads()[0].text())
+    == Plan { ..mixed_plan(), title: "Main right" }
+}
+
+test "a drag that has changed an example is asked about, and outlasts the question" {
+  tab = open_tab("/")
+  pull(tab, "Hinge above cabinet 2", -28.0)
+  bent = pinned(tab)
+  tab.press_in("Plans", "enter")
+  tab.press_in("Example: Town square", "enter")
+  tab.pointer_up()
+  tab.click("Cancel")
+  tab.reload()
+  expect bent.starts_with("5° 3°") and pinned(tab) == bent
 }
 
 test "opening an example by mistake can be undone" {
