@@ -1,4 +1,4 @@
-import test_tabs { BrowserTab, css }
+import test_tabs { BrowserTab, css, open_tab }
 import ../pages { enter, figures, open_plan, open_sample, pinned, saved }
 import ../words
 import ../rules/chain { Angle, Degrees }
@@ -187,6 +187,15 @@ test "removing a pin that's in use moves its hinges, and the last pin stays" {
   expect tab.is_visible("1 hinge moved to the nearest pin that's left.")
   for pin in [0, 1, 2, 20, 10] { tab.click("Remove: {pin}°") }
   expect pinned(tab) == "10° 10° 10°" and tab.is_visible("Keep from 1 to 32 pins.")
+}
+
+test "one click on a pin's × removes it, and enters the one that's half typed" {
+  tab = open_tab("/")
+  tab.click("Rigging")
+  tab.type("Pin angles", "6")
+  tab.click("Remove: 10°")
+  expect tab.texts(css(".plate button")).join(" ") == "0° 0.5° 1° 2° 3° 4° 5° 6° 7.5°"
+  expect saved(tab).rig.chain.pins == [0, 0.5, 1, 2, 3, 4, 5, 6, 7.5]
 }
 
 test "the gain moves every level, and leaves the evenness alone" {
