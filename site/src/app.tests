@@ -1,5 +1,5 @@
 import json
-import test_tabs { css, open_blank_tab, open_tab }
+import test_tabs { css, open_blank_tab, open_tab, wait }
 import ./pages { figures, open_plan, open_sample, pinned, pull, saved }
 import ./rules/plan { Plan }
 import ./rules/samples { plain_plan }
@@ -152,4 +152,47 @@ test "a control does the same in the middle of a drag as it does once that's ove
 
   expect history_after(part, topic, control, keys, false)
     == history_after(part, topic, control, keys, true)
+}
+
+// Types in a field and then presses on a spot, as a person does, whatever is there by the release.
+fn after_click(
+  topic: Str,
+  field: Str,
+  text: Str,
+  control: Str,
+  is_touch: Bool,
+  enters_first: Bool,
+) -> (Plan, Text) {
+  tab = open_sample()
+  tab.click(topic)
+  tab.type(field, text)
+  if enters_first { tab.press("enter") }
+  if is_touch { tab.tap(control) } else { pull(tab, control, 0.0) }
+  wait(100ms)
+  if not is_touch { tab.pointer_up() }
+  wait(1s)
+  outcome = (saved(tab), tab.texts(css("main, .toast, :popover-open[role=menu]")).join("\n"))
+  tab.close()
+  outcome
+}
+
+// A new pin moves the later ones along, and a low hook brings a warning that moves the proposal.
+test "a click does the same with a field half typed as it does once that's entered" {
+  set_time_limit(2m)
+  (topic, field, text, control) = each(
+    ("Rigging", "Pin angles", "3", "Remove: 0°"),
+    ("Rigging", "Pin angles", "3", "Remove: 5°"),
+    ("Rigging", "Pin angles", "10", "Remove: 10°"),
+    ("Rigging", "Pin angles", "wide", "Remove: 20°"),
+    ("Rigging", "Pin angles", "3", css(".plate button", text: "10°")),
+    ("Rigging", "Pin angles", "3", "Field"),
+    ("Rigging", "Hook height (m)", "3", "Propose angles"),
+    ("Field", "Back distance", "60", "Remove Point 1"),
+    ("Cabinets", "Weight (kg)", "60", "Type B"),
+    ("Cabinets", "Name of this hang", "Friday", "Plans"),
+  )
+
+  is_touch = each(false, true)
+  expect after_click(topic, field, text, control, is_touch, false)
+    == after_click(topic, field, text, control, is_touch, true)
 }
