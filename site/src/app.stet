@@ -1,3 +1,4 @@
+import browser
 import router
 import widgets/toasts
 import widgets/tooltips
@@ -17,16 +18,33 @@ import ./views/toolbar
 // Nothing goes around the claims on when another plan may be opened.
 claim never uses desk.replace_plan except [opener.open, opener.answer]
 
+fn button_under(event: PointerEvent) -> HTMLElement? {
+  target = try (try (try browser.event_of(event.handle)).target).as<Element>()
+  (try target.closest("button, [role=button], label:has([type=checkbox])")).as<HTMLElement>()
+}
+
 view Page() {
   var is_sheet_open = false
 
   // What's typed in a field isn't in the plan until it's entered, or the field is left.
   var is_typing = false
+  var is_holding_focus = false
 
   task guard_typing {
     run while @is_typing
 
     await router.ask_before_leaving("Leave without what you've just typed?")
+  }
+
+  // Entering a field can move a button out from under the pointer, which would lose its click. So
+  // a button takes the focus from such a field when it's released, and not when it's pressed.
+  fn press(event: PointerEvent) {
+    @is_holding_focus = @is_typing and button_under(event) is not none
+    if @is_holding_focus { event.prevent_default() }
+  }
+
+  fn release(event: PointerEvent) {
+    if @is_holding_focus and button_under(event) is some(button) { button.focus() }
   }
 
   <div
@@ -35,6 +53,8 @@ view Page() {
     on.input={@is_typing = true}
     on.change={@is_typing = false}
     on.focusout={@is_typing = false}
+    on.mousedown={press(event)}
+    on.mouseup={release(event)}
   >
     <header>
       <img src="/icon.svg" alt="" width="32" height="32"/>

@@ -162,7 +162,7 @@ fn after_click(
   control: Str,
   is_touch: Bool,
   enters_first: Bool,
-) -> (Plan, Text) {
+) -> (Plan, List<Text>) {
   tab = open_sample()
   tab.click(topic)
   tab.type(field, text)
@@ -171,7 +171,8 @@ fn after_click(
   wait(100ms)
   if not is_touch { tab.pointer_up() }
   wait(1s)
-  outcome = (saved(tab), tab.texts(css("main, .toast, :popover-open[role=menu]")).join("\n"))
+  shown = ".results, .chip, .toast, .settings [aria-pressed=true], [role=tab][aria-selected=true]"
+  outcome = (saved(tab), tab.texts(css(shown)) + tab.texts(css("[role=menuitem]")))
   tab.close()
   outcome
 }
@@ -195,4 +196,13 @@ test "a click does the same with a field half typed as it does once that's enter
   is_touch = each(false, true)
   expect after_click(topic, field, text, control, is_touch, false)
     == after_click(topic, field, text, control, is_touch, true)
+}
+
+test "the checkbox's label isn't missed either, when a warning moves it" {
+  tab = open_sample()
+  tab.click("Rigging")
+  tab.type("Hook height (m)", "3")
+  pull(tab, css(".bar label"), 0.0)
+  tab.pointer_up()
+  expect not tab.is_checked("May move the hook") and saved(tab).rig.hook_height == 3
 }

@@ -110,17 +110,32 @@ view Pins() {
     @times_left += 1
   }
 
-  // `allows_custom` would end a pin at its decimal comma.
-  <MultiSelect
-    key={@times_left}
-    aria-label="Pin angles"
-    placeholder="Add…"
-    chosen={@chosen}
-    options={options_for(@typed)}
-    on.search={@typed = value}
-    on.change={choose(value)}
-    on.blur={leave()}
-  />
+  // A click on a × enters what's typed too, as a click anywhere else does. The emptied field gets
+  // the focus back, and tells the page that its typing is no longer at risk.
+  fn change(options: [Option]) {
+    removed = @chosen.filter(it => not options.has(it))
+    if removed.is_empty() or @typed.is_blank() { return choose(options) }
+    leave()
+    choose(@chosen.filter(it => not removed.has(it)))
+    Window.focus("pins")
+    Window.report_change("pins")
+  }
+
+  // A × mustn't take the focus when it's released, since the new key would replace it before its
+  // click. `allows_custom` would end a pin at its decimal comma.
+  <div on.mouseup={event.stop_propagation()}>
+    <MultiSelect
+      key={@times_left}
+      id="pins"
+      aria-label="Pin angles"
+      placeholder="Add…"
+      chosen={@chosen}
+      options={options_for(@typed)}
+      on.search={@typed = value}
+      on.change={change(value)}
+      on.blur={leave()}
+    />
+  </div>
   <p class="hint">
     "Every hinge uses one of these. To add one, type it as in 1.5, and press Enter."
   </p>

@@ -196,6 +196,9 @@ test "one click on a pin's × removes it, and enters the one that's half typed" 
   tab.click("Remove: 10°")
   expect tab.texts(css(".plate button")).join(" ") == "0° 0.5° 1° 2° 3° 4° 5° 6° 7.5°"
   expect saved(tab).rig.chain.pins == [0, 0.5, 1, 2, 3, 4, 5, 6, 7.5]
+  expect tab.value("Pin angles") == "" and tab.is_focused("Pin angles")
+  tab.reload()
+  expect not tab.browser_messages().has("Leave site?")
 }
 
 test "the gain moves every level, and leaves the evenness alone" {
