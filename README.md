@@ -10,18 +10,18 @@ written in Stet, whose pages are experimental. It has been tried only in Chromiu
     stet prove             # proves the claims
     stet release           # writes the site to site/dist
 
-## Questions for the owner
+## What the owner has decided
 
-1. **Should a proposal have to keep more than evenness and the fence limit?** Today it doesn't, as
-   the brief says. So one may hang the chain less than 2.5 m above the ground, which its offer warns
-   of. Under a very tight limit, one may tip the frame 70° down and cost the crowd 12 dB, and its
-   offer only gives the new average. The alternative is to refuse both.
-2. **Is one point enough for the fence?** It's judged 1.7 m up, and proposals often end right at the
-   limit. Half a meter above or below can be 0.7 dB over it. The alternative is a margin, or the
-   loudest of several heights.
-3. **Is one plan for each browser enough?** Opening a file or an example replaces it in every tab.
-   Only that tab's Undo brings it back, and only until it's reloaded or closed. The alternative is a
-   list of plans, or a question first.
+1. **A proposal has to be a hang that a crew would fly.** Besides being more even and keeping the
+   fence limit, it may cost the crowd at most 3.0 dB on average. It has to leave the lowest corner
+   at least 2.5 m above the ground below the hook, or no lower than it is now. An offer that's still
+   under 2.5 m says so. Changes by hand are free, with warnings.
+2. **The fence is one point, 1.7 m up, with no margin.** Proposals often end right at the limit, and
+   the level half a meter higher or lower can be about 0.7 dB more. To leave a margin, enter a lower
+   limit.
+3. **One plan for each browser is enough,** so the page asks before a file or an example replaces
+   it. You can save yours to a file first, open the other without saving, or cancel, as Escape does.
+   It doesn't ask if yours is an unchanged example, or the same as the one being opened.
 
 ## Using it
 
@@ -32,7 +32,8 @@ written in Stet, whose pages are experimental. It has been tried only in Chromiu
    whole chain, or the hook to change its hole. The left and right arrows do the same, and Escape
    drops a drag. The chain swings to its new balance, and the levels follow. To read the level at
    one distance, point at the chart, or give it the focus and use the arrows.
-4. **Propose angles.** The proposal is drawn in blue over yours, to use or to leave.
+4. **Propose angles.** The proposal is drawn in blue over yours, to use or to leave. If none is
+   found, the page names the limits that it searched within.
 5. **Print the pinning sheet.** It has the pins, the hole, the hook's height and the gain. Its
    heights are from the ground below the hook, which is taken to be level with the barrier.
 
@@ -46,13 +47,16 @@ cabinets are made up.
 |-|-|-|
 | Every hinge uses one of the entered pin angles. | No code can make a chain with a hinge that's off its pins. A bent hinge goes to the nearest pin. Changing the pins leaves just those given, and moves only the hinges whose pin has gone, each to the nearest that's left. Adding or removing a cabinet leaves the rest alone. | Reading the angles that are typed, and drawing them. |
 | The sheet lists each cabinet once, from top to bottom. | Every plan gets one row for each cabinet, in order, with that cabinet's type, name and pin, and the aim and height at which it was worked out to hang. | That the page shows those rows, that a crew could set up the same rig from the sheet alone, and that Print puts them on paper, over a page break too. |
-| A proposal replaces the angles only if it's more even and keeps the fence limit. | Using a proposal changes the plan that's handed over for saving exactly when the proposal fits the rig, its estimated unevenness is lower than that of the plan on the screen, and its estimated fence level is within the limit. Only the angles and the hook's hole change. Accepting puts the proposal on offer to that rule. | The estimate, the search, that the offer shows that proposal and its button accepts it, and that the browser keeps what it's handed. |
+| A proposal replaces the angles only if it's more even, keeps the fence limit, costs the crowd at most 3.0 dB on average, and leaves the chain at least 2.5 m up or no lower than it was. | Using a proposal changes the plan that's handed over for saving exactly when the proposal fits the rig and, by the estimate, keeps all four against the plan on the screen. So it never takes a chain that was 2.5 m up below that. Only the angles and the hook's hole change. Accepting puts the proposal on offer to that rule. | The estimate of the levels and of the lowest corner, the search, that the offer shows that proposal and its button accepts it, and that the browser keeps what it's handed. |
+| Opening a file or an example never replaces a plan of yours unless you agree. | Without an answer, the plan on the screen is replaced only if it's an unchanged example. An answer opens only the plan that was asked about, and only if it's one of the two that agree. If it's to save first, the download is started before that. Cancelling makes no change to the plan or its history. | That the question is shown and names both plans, that each button and Escape give the right answer, that agreeing does open the plan, and what the file holds. |
 | Each cabinet counts as its own type. | It hangs at its type's height and depth, from the foot of the one above, turned down by the pin between them. Its sound is worked out from that place and its type's figures. | The weights and the tilt that they give, the trigonometry, and how a spread and a level become loudness. |
 
 **Checked by the compiler.** `accept` in adviser.stet can save only through `desk.use_proposal`,
 where the proposal rule is proved. The limits in package.stet keep the modules that can see a
-proposal from editing the plan freely. They cover only direct use. A new function in desk.stet needs
-its own claim, and nothing stops views/hardware from handing a proposal on to a view that may edit.
+proposal from editing the plan freely. They do the same for those that can read a file or get an
+example, and `desk.replace_plan` can be reached only through the two functions in opener.stet where
+that rule is proved. The limits cover only direct use. A new function in desk.stet needs its own
+claim, and nothing stops a module from handing a proposal or a plan on to a view that may edit.
 
 **Checked as the page runs.** A plan from a file or from the browser's storage is refused unless it
 keeps every limit, with each hinge on a pin. A typed number is checked against its limits.
@@ -62,8 +66,10 @@ keeps every limit, with each hinge on a pin. A typed number is checked against i
 - They're about calls that return. Listing the sheet's rows always does. So does judging a proposal,
   unless a level isn't a finite number, and that it always is one is only tested.
 - The proposal rule and its claims use the same estimate, so a wrong level would leave them true.
-- The claims on `accept` and `desk.use_proposal` assume that vars and live values behave as Stet's
-  experimental model of a page says. No claim says what a view draws.
+- The claims in adviser.stet, desk.stet and opener.stet assume that vars and live values behave as
+  Stet's experimental model of a page says. No claim says what a view draws.
+- A page can't tell whether a download was kept. If you cancel the browser's own Save dialog, the
+  other plan has still been opened, and Undo brings yours back until the page is reloaded.
 
 **How the estimate is tested.** The tilt and the levels are compared with figures worked out by hand,
 and with reference/model.py, for chains of one type and of mixed types. Generated chains of 1 to 24
@@ -86,20 +92,24 @@ assumptions, and nothing has been compared with measurements of real loudspeaker
 
 - *Unevenness* is the standard deviation of the level at 61 evenly spaced places, to 0.01 dB. A tie
   isn't more even. The fence level is rounded up to 0.1 dB, and may equal the limit.
+- Averages are compared as they're shown, to 0.1 dB, and heights without rounding. Each proposal is
+  compared with the angles that it replaces, so several in a row can cost more than 3.0 dB in all.
 - If your angles are over the fence limit, a quieter but less even proposal is still refused. The
   page offers to turn the gain down instead. Changes by hand may break the limit, and the page and
   the sheet then say so.
 - A change in the middle of a drag, by a key or a second finger, ends the drag and keeps it.
 - A proposal may move the hook to another hole, unless you untick that. The search tries curves that
   never straighten on the way down, and steers away from aiming over everyone's heads. It may miss
-  the best one.
+  the best one, and where very few keep the limits, it may miss them all.
 - A plan holds up to 24 cabinets of three types, 32 pins from 0 to 20°, and 24 points on the ground.
 - A comma in a number is a decimal point, so 7,5 is one pin. To type several, put spaces between.
+- Clicking a button enters what you were typing first, as Enter would.
 
 ## The code
 
-In site/src, rules/ has the hardware, the physics and the claims, with no vars or views. desk.stet
-and adviser.stet hold the state, drawing/ lays out the pictures, and views/ and settings/ draw them.
+In site/src, rules/ has the hardware, the physics and the claims, with no vars or views. desk.stet,
+adviser.stet and opener.stet hold the state, drawing/ lays out the pictures, and views/ and
+settings/ draw them.
 
 It uses Stet's look, data_table, undo, icons, dialog, toasts, tabs, menus, tooltips, shortcuts and
 MultiSelect. These parts were left out:
