@@ -52,8 +52,7 @@ pub fn replace_plan(other: Plan) { change(plan => plan = copy other) }
 
 // This is the only way from a proposal into the plan.
 pub fn use_proposal(proposal: Proposal) {
-  // What's saved is the plan on the screen, or a more even pinning of it that keeps the fence
-  // limit.
+  // What's saved is the plan on the screen, or a more even pinning of it that keeps the limits.
   claim never uses Storage except [save]
   claim before save(next) {
     next == old @plan

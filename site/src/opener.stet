@@ -28,8 +28,8 @@ pub fn answer(choice: Answer) {
     old @waiting == next and (choice == :discard or (choice == :save_first and download returned _))
   }
 
-  // Cancelling leaves the plan and its history alone.
-  claim if choice == :cancel { desk.change never called }
+  // Cancelling leaves the plan and its history alone, since every step of those ends in a save.
+  claim if choice == :cancel { desk.save never called }
 
   other = @waiting.take() else return
   if choice == :cancel { return }
