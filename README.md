@@ -13,15 +13,25 @@ written in Stet, whose pages are experimental. It has been tried only in Chromiu
 ## What the owner has decided
 
 1. **A proposal has to be a hang that a crew would fly.** Besides being more even and keeping the
-   fence limit, it may cost the crowd at most 3.0 dB on average. It has to leave the lowest corner
-   at least 2.5 m above the ground below the hook, or no lower than it is now. An offer that's still
-   under 2.5 m says so. Changes by hand are free, with warnings.
+   fence limit, it may cost the crowd at most 3.0 dB on average, unless there's a wanted level. It
+   has to leave the lowest corner at least 2.5 m above the ground below the hook, or no lower than
+   it is now. An offer that's still under 2.5 m says so. Changes by hand are free, with warnings.
 2. **The fence is one point, 1.7 m up, with no margin.** Proposals often end right at the limit, and
    the level half a meter higher or lower can be about 0.7 dB more. To leave a margin, enter a lower
    limit.
 3. **One plan for each browser is enough,** so the page asks before a file or an example replaces
    it. You can save yours to a file first, open the other without saving, or cancel, as Escape does.
    It doesn't ask if yours is an unchanged example, or the same as the one being opened.
+4. **With a wanted level, a proposal sets the gain too,** to no more than the highest gain, and its
+   average as shown has to equal that level. Without one, it never changes the gain.
+5. **With a lowest and a highest hook height, a proposal sets the hook's height too,** within that
+   range, ends included, even if yours isn't. Until both are entered, the hook stays at its height.
+   A lowest above the highest is refused, whether it's typed or in a file.
+6. **If nothing is found for a wanted level,** two buttons take the place of "Turn down".
+   - *Set the gain* keeps your angles, at the greatest gain within the fence limit, the highest gain
+     and the wanted level. It's left out if that's your gain already, or is under -60 dB.
+   - *Want … and retry* names the highest lower level at which a hang that the search met keeps
+     every rule, if that's more than your angles can give. That retry always ends in an offer.
 
 ## Using it
 
