@@ -6,7 +6,7 @@ import ./rules/examples { Example }
 import ./rules/hang { Hang }
 import ./rules/plan { Plan }
 import ./rules/proposal { Proposal, adopt, differs_only_in_pinning, is_improvement }
-import ./rules/rig { Gain }
+import ./rules/rig { Gain, Loudness }
 import ./rules/sound { Sound }
 
 // A drag shows a draft, which is saved as one step when its pointer is lifted.
@@ -45,6 +45,7 @@ pub fn change(make_change: fn(edit Plan)) {
 }
 
 pub fn set_gain(gain: Gain) { change(plan => plan.rig.gain = gain) }
+pub fn set_wanted_level(level: Loudness?) { change(plan => plan.wanted_level = level) }
 pub fn set_title(title: Str) { change(plan => plan.title = title) }
 
 // This is the only way from an example or a file into the plan.

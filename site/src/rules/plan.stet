@@ -2,12 +2,36 @@
 import json { Json }
 import ./field { Field }
 import ./hang { Hang }
-import ./rig { Loudness, Rig, Tenths }
+import ./rig { Gain, HookHeight, Loudness, Rig, Tenths }
 
 // A chain's lowest corner should be this many meters above the ground.
 pub const headroom = 2.5
 
-pub data Plan is Json { title: Text, rig: Rig, field: Field, fence_limit: Loudness }
+// The heights between which a proposal may put the hook.
+pub data HookRange { lowest: HookHeight? = none, highest: HookHeight? = none }
+  where are_in_order(lowest, highest)
+
+pub HookRange is Json
+
+fn are_in_order(lowest: HookHeight?, highest: HookHeight?) -> Bool {
+  (lowest else return true) <= (highest else return true)
+}
+
+// Returns none if the lowest is above the highest.
+pub fn HookRange.of(lowest: HookHeight?, highest: HookHeight?) -> HookRange? {
+  if are_in_order(lowest, highest) { HookRange { lowest, highest } } else { none }
+}
+
+// `wanted_level` is for the crowd's average. It and the two after it bind only proposals.
+pub data Plan is Json {
+  title: Text,
+  rig: Rig,
+  field: Field,
+  fence_limit: Loudness,
+  wanted_level: Loudness? = none,
+  highest_gain: Gain = 0,
+  hook_range: HookRange = HookRange {},
+}
 
 // These two are in meters above the ground below the hook, which is where a crew measures from.
 pub fn Plan.hook_above_ground(self) -> Tenths { @rig.hook_height - @field.ground_below_hook() }

@@ -1,10 +1,11 @@
 // The pins, the hook and the frame.
 import widgets/combobox { MultiSelect, Option }
 import widgets/toasts
-import ./entry { Entry }
+import ./entry { Entry, OptionalEntry }
 import ../desk
 import ../rules/chain { Angle, Degrees, max_pins }
-import ../rules/rig { Rig }
+import ../rules/plan { HookRange }
+import ../rules/rig { HookHeight, Rig }
 import ../words
 
 const common_pins: List<Angle> = [0, 0.25, 0.5, 1, 1.5, 2, 2.5, 3, 4, 5, 6, 7, 7.5, 8, 10, 12, 15]
@@ -35,6 +36,7 @@ pub view Rigging() {
       "That's {desk.plan.hook_above_ground()} m above the ground, which is level with the barrier."
     </p>
   }
+  <Range/>
   <h3>"Frame"</h3>
   <div class="entries">
     <Entry
@@ -56,6 +58,33 @@ pub view Rigging() {
   <p class="hint">
     "Hole 1 is over the top cabinet's front edge. A hole further back tips the chain down."
   </p>
+}
+
+view Range() {
+  live range = desk.plan.hook_range
+
+  <div class="entries">
+    <OptionalEntry
+      label="Lowest hook height (m)"
+      amount={@range.lowest}
+      example={desk.plan.rig.hook_height}
+      on.change={set_range(value, @range.highest)}
+    />
+    <OptionalEntry
+      label="Highest hook height (m)"
+      amount={@range.highest}
+      example={desk.plan.rig.hook_height}
+      on.change={set_range(@range.lowest, value)}
+    />
+  </div>
+  <p class="hint">"Once both are entered, a proposal sets the hook's height too."</p>
+}
+
+fn set_range(lowest: HookHeight?, highest: HookHeight?) {
+  match HookRange.of(lowest, highest) {
+    some(range) => desk.change(plan => plan.hook_range = range)
+    none => toasts.show("The lowest hook height can't be above the highest.", kind: :warning)
+  }
 }
 
 fn option_for(pin: Angle) -> Option { Option { value: words.pin(pin), label: words.pin(pin) } }

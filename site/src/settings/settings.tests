@@ -3,6 +3,7 @@ import ../pages { enter, figures, open_plan, open_sample, pinned, saved }
 import ../words
 import ../rules/chain { Angle, Degrees }
 import ../rules/field { Mark }
+import ../rules/plan { HookRange, Plan }
 import ../rules/rig { Frame, Model }
 import ../rules/samples { mixed_plan, plain_plan }
 
@@ -77,6 +78,68 @@ test "the hook and the frame take their entries, and a shorter frame brings the 
   enter(tab, "Frame weight (kg)", "30")
   expect saved(tab).rig.frame == Frame { weight: 30, spacing: 2.5, holes: 5, hole: 5 }
   expect saved(tab).rig.hook_height == 8
+}
+
+const range_fields = ["Lowest hook height (m)", "Highest hook height (m)"]
+const level_fields = ["Wanted level (dB)", "Highest gain (dB)"]
+
+test "the wanted level, the highest gain and the range are kept, emptied and undone" {
+  tab = open_sample()
+  before = saved(tab)
+  tab.click("Field")
+  expect values(tab, level_fields) == " 0.0"
+  enter(tab, "Wanted level (dB)", "97,5")
+  enter(tab, "Highest gain (dB)", "-2")
+  tab.click("Rigging")
+  expect values(tab, range_fields) == " "
+  enter(tab, "Lowest hook height (m)", "7")
+  enter(tab, "Highest hook height (m)", "9")
+  hook_range = HookRange { lowest: 7, highest: 9 }
+  entered = Plan { ..before, wanted_level: 97.5, highest_gain: -2, hook_range }
+  expect saved(tab) == entered
+
+  tab.reload()
+  tab.click("Rigging")
+  expect values(tab, range_fields) == "7.0 9.0"
+  for field in range_fields { enter(tab, field, " ") }
+  tab.click("Field")
+  expect values(tab, level_fields) == "97.5 -2.0"
+  enter(tab, "Wanted level (dB)", "")
+  expect saved(tab) == Plan { ..before, highest_gain: -2 }
+  for _ in 0..3 { tab.click("Undo") }
+  expect saved(tab) == entered and tab.value("Wanted level (dB)") == "97.5"
+}
+
+test "each of those is turned down outside its limits" {
+  (topic, field, text, reason) = each(
+    ("Field", "Wanted level (dB)", "29.9", "Enter a level from 30 to 150 dB."),
+    ("Field", "Wanted level (dB)", "150.1", "Enter a level from 30 to 150 dB."),
+    ("Field", "Wanted level (dB)", "loud", "Write a number like 97.0."),
+    ("Field", "Highest gain (dB)", "12.1", "Enter a gain from -60 to 12 dB."),
+    ("Field", "Highest gain (dB)", "", "Write a number like 0.0."),
+    ("Rigging", "Lowest hook height (m)", "1.9", "Enter a height from 2 to 40 m."),
+    ("Rigging", "Highest hook height (m)", "40.1", "Enter a height from 2 to 40 m."),
+  )
+
+  tab = open_sample()
+  tab.click(topic)
+  shown = tab.value(field)
+  enter(tab, field, text)
+  expect tab.is_visible("{field}: {reason}")
+  expect tab.value(field) == shown and tab.is_disabled("Undo")
+}
+
+test "a lowest hook height above the highest is refused, whichever is typed last" {
+  (first, last, crossing) = each((1, 0, "13.1"), (0, 1, "12.9"))
+  tab = open_sample()
+  tab.click("Rigging")
+  enter(tab, range_fields[first], "13")
+  before = saved(tab)
+  enter(tab, range_fields[last], crossing)
+  expect tab.is_visible("The lowest hook height can't be above the highest.")
+  expect saved(tab) == before and tab.value(range_fields[last]) == ""
+  enter(tab, range_fields[last], "13")
+  expect saved(tab).hook_range == HookRange { lowest: 13, highest: 13 }
 }
 
 test "a pin is added once, in order, and only if it's an angle" {

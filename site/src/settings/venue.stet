@@ -1,9 +1,9 @@
-// The fence limit, the gain, and the marks on the ground as numbers.
+// The levels, the gain, and the marks on the ground as numbers.
 import fields { Fields }
 import icons { Icon }
 import extra/data_table
 import widgets/toasts
-import ./entry { BareEntry, Entry }
+import ./entry { BareEntry, Entry, OptionalEntry }
 import ../desk
 import ../rules/field { Distance, Height, Mark, max_marks }
 
@@ -25,7 +25,21 @@ pub view Venue() {
       on.change={desk.change(plan => plan.fence_limit = value)}
     />
     <Entry label="Gain (dB)" amount={desk.plan.rig.gain} on.change={desk.set_gain(value)}/>
+    <OptionalEntry
+      label="Wanted level (dB)"
+      amount={desk.plan.wanted_level}
+      example={97}
+      on.change={desk.set_wanted_level(value)}
+    />
+    <Entry
+      label="Highest gain (dB)"
+      amount={desk.plan.highest_gain}
+      on.change={desk.change(plan => plan.highest_gain = value)}
+    />
   </div>
+  <p class="hint">
+    "If you want an average level for the crowd, a proposal sets the gain too, up to the highest."
+  </p>
   <h3>"Ground"</h3>
   <p class="hint">"In meters, with distances measured from below the hook."</p>
   <Marks/>

@@ -2,7 +2,7 @@ import json
 import test_tabs { BrowserTab, css, open_tab }
 import ../pages { enter, figures, open_plan, open_sample, pinned, pull, saved }
 import ../rules/examples { Example }
-import ../rules/plan { Plan }
+import ../rules/plan { HookRange, Plan }
 import ../rules/samples { mixed_plan, plain_plan, small_rig }
 
 with test_tabs
@@ -39,11 +39,36 @@ test "a plan that's saved to a file opens as it was" {
 test "the file has the whole of a mixed plan" {
   var plan = mixed_plan()
   (plan.title, plan.fence_limit, plan.rig.gain) = (" ", 87.5, -1.5)
+  (plan.wanted_level, plan.highest_gain) = (95, 6)
+  plan.hook_range = HookRange { lowest: 7, highest: 13 }
   tab = open_plan(plan)
   tab.click("Plans")
   tab.click("Save to a file")
   file = tab.downloads()[0]
   expect file.name == "hang.json" and json.try_decode<Plan>(file.text()) == plan
+  other = open_tab("/", browser: "phone")
+  choose_file(other, file.text())
+  expect saved(other) == plan
+}
+
+// The Town square, as the page wrote it before it had a wanted level or a range.
+const old_square = `{"title":"Town square","rig":{"models":[`
+  + `{"name":"Long throw","height":35.0,"depth":55.0,"weight":56.0,"spread":8.0,"level":120.0},`
+  + `{"name":"Down fill","height":30.0,"depth":48.0,"weight":40.0,"spread":15.0,"level":114.0},`
+  + `{"name":"Compact","height":25.0,"depth":40.0,"weight":26.0,"spread":12.0,"level":112.0}],`
+  + `"chain":{"pins":[0.00,0.50,1.00,2.00,3.00,4.00,5.00,7.50,10.00],`
+  + `"cabinets":["c","c","c","c","c","c","c","c"],"hinges":[2.00,2.00,2.00,2.00,2.00,2.00,2.00]},`
+  + `"frame":{"weight":70.0,"spacing":4.0,"holes":32,"hole":11},"hook_height":6.5,"gain":0.0},`
+  + `"field":{"marks":[{"distance":3.0,"height":0.0},{"distance":32.0,"height":0.0},`
+  + `{"distance":48.0,"height":5.0}]},"fence_limit":85.0}`
+
+test "an older file opens with no wanted level, no range and a highest gain of 0.0" {
+  tab = open_tab("/")
+  choose_file(tab, old_square)
+  plan = saved(tab)
+  expect plan == Example.square.plan()
+  expect plan.wanted_level is none and plan.highest_gain == 0
+  expect plan.hook_range.lowest is none and plan.hook_range.highest is none
 }
 
 test "looking at an example doesn't cost me my plan" {
@@ -157,6 +182,10 @@ test "nor is a file that breaks any other rule of a plan" {
     (`"hole":6`, `"hole":8`),
     (`"distance":30.0`, `"distance":50.0`),
     (`"spread":10.0`, `"spread":0.0`),
+    (`"highest_gain":0.0`, `"highest_gain":12.1`),
+    (`"highest_gain":0.0`, `"highest_gain":0.0,"wanted_level":29.9`),
+    (`"hook_range":{}`, `"hook_range":{"lowest":13.1,"highest":13.0}`),
+    (`"hook_range":{}`, `"hook_range":{"highest":40.1}`),
   )
 
   tab = open_sample()
