@@ -2,6 +2,7 @@ import json
 import test_tabs { css, open_blank_tab, open_tab, wait }
 import ./pages { figures, open_plan, open_sample, pinned, pull, saved }
 import ./rules/plan { Plan }
+import ./rules/rig { Loudness }
 import ./rules/samples { plain_plan }
 
 with test_tabs
@@ -19,6 +20,18 @@ test "the fence is over its limit only once it's above it" {
   expect within.is_visible("Just within the limit") and within.count(css(".fence.over")) == 0
   over = open_plan(Plan { ..plan, fence_limit: 78.5 })
   expect over.is_visible("0.1 dB over the limit") and over.count(css(".fence.over")) == 1
+}
+
+test "the average says how far it is from the wanted level" {
+  (wanted_level, words): (Loudness?, Str) = each(
+    (some(93.2), "2.4 dB over wanted"),
+    (some(95.6), "At the wanted level"),
+    (some(95.7), "0.1 dB under wanted"),
+    (none, ""),
+  )
+
+  tab = open_plan(Plan { ..plain_plan([1, 2, 5], hole: 6), wanted_level })
+  expect tab.texts(css(".figures .wanted")).join("") == words
 }
 
 test "any plan can be drawn" (plan: Plan) {

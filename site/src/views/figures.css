@@ -6,6 +6,8 @@ dd { margin: 0; }
 b { font-weight: 500; }
 .over { color: var(--bad); }
 .under { color: var(--good); }
+.wanted { color: var(--amber); font-weight: 500; }
+.wanted.met { color: var(--good); }
 
 /* In one column, the figures stay in sight while the chain is bent further down the page. */
 @media (width < 860px) {

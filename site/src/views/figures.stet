@@ -1,5 +1,6 @@
 // The four figures that a technician watches.
 import ../desk
+import ../rules/rig { Tenths }
 import ../words
 
 pub view Figures() {
@@ -8,6 +9,9 @@ pub view Figures() {
   <dl class="figures">
     <Figure name="Unevenness" amount="±{desk.coverage.unevenness} dB">"Lower is more even"</Figure>
     <Figure name="Average level" amount="{desk.coverage.average} dB">
+      if desk.plan.wanted_level is some(wanted) {
+        <Difference excess={desk.coverage.average - wanted}/>
+      }
       "Barrier {desk.coverage.front().to_fixed(0)}, back {desk.coverage.back().to_fixed(0)}"
     </Figure>
     <Figure name="At the fence" amount="{desk.coverage.fence} dB">
@@ -23,6 +27,16 @@ pub view Figures() {
       "{desk.plan.rig.weight()} kg on hole {desk.plan.rig.frame.hole}"
     </Figure>
   </dl>
+}
+
+view Difference(excess: Tenths) {
+  <div class="wanted" class.met={excess == 0}>
+    if excess == 0 {
+      "At the wanted level"
+    } else {
+      "{excess.abs()} dB {if excess > 0 { "over" } else { "under" }} wanted"
+    }
+  </div>
 }
 
 view Figure(name: Str, amount: Str, children: view()) {

@@ -6,6 +6,8 @@ polygon { fill: currentcolor; opacity: 0.1; }
 .current circle { fill: var(--good); }
 .current.over circle { fill: var(--bad); }
 .limit-line { stroke: var(--ink); stroke-dasharray: 4 4; opacity: 0.7; }
+.wanted line { stroke: var(--good); stroke-dasharray: 8 3; }
+.wanted text { fill: var(--good); }
 .probe { stroke: var(--dim); }
 .proposed { color: var(--cyan); fill: var(--cyan); }
 .proposed polygon { display: none; }

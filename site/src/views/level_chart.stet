@@ -12,11 +12,15 @@ const foot = height - 24.0
 
 // The scale has room for every shade and every level, in steps of 6 dB so that it seldom moves.
 live levels = stage.shades.map(level => F64(level))
-  + [F64(desk.plan.fence_limit)]
+  + [F64(desk.plan.fence_limit), F64(desk.plan.wanted_level else desk.plan.fence_limit)]
   + levels_in(desk.coverage)
   + levels_in(adviser.coverage else desk.coverage)
 
 live plot = Plot { x: stage.plot.x, y: Axis.around(@levels, 6.0, foot, 8.0) }
+
+live back = @plot.x.place(F64(desk.plan.field.back().distance))
+live limit = @plot.y.place(F64(desk.plan.fence_limit))
+live limit_label = Point(min(@back + 6.0, @plot.x.end - 124.0), max(@limit - 6.0, 12.0))
 
 // The fence is given a decibel of room, so that its dot stays clear of the distances below.
 fn levels_in(coverage: Coverage) -> List<F64> {
@@ -69,6 +73,7 @@ pub view LevelChart() {
       <Grid/>
       <Curve coverage={desk.coverage} class="current" class.over={desk.is_too_loud}/>
       if adviser.coverage is some(proposed) { <Curve coverage={proposed} class="proposed"/> }
+      <WantedLine/>
       if @probe is some(distance) {
         <path class="probe" d="M {@plot.x.place(distance)} 0 V {foot}"/>
       }
@@ -77,9 +82,6 @@ pub view LevelChart() {
 }
 
 view Grid() {
-  live back = @plot.x.place(F64(desk.plan.field.back().distance))
-  live limit = @plot.y.place(F64(desk.plan.fence_limit))
-
   for level in @plot.y.ticks(20.0) {
     y = @plot.y.place(F64(level))
     <path class="gridline" d="M {@plot.x.start} {y} H {@plot.x.end}"/>
@@ -87,9 +89,22 @@ view Grid() {
   }
   <scenery.Distances y={height - 8.0}/>
   <line class="limit-line" x1={@back} x2={@plot.x.end} y1={@limit} y2={@limit}/>
-  <text x={min(@back + 6.0, @plot.x.end - 124.0)} y={max(@limit - 6.0, 12.0)}>
-    "Limit {desk.plan.fence_limit} dB"
-  </text>
+  <text x={@limit_label.x} y={@limit_label.y}>"Limit {desk.plan.fence_limit} dB"</text>
+}
+
+// The line spans the crowd, and its label follows it, above or below the fence limit's.
+view WantedLine() {
+  live front = @plot.x.place(F64(desk.plan.field.barrier().distance))
+
+  level = desk.plan.wanted_level else return
+  y = @plot.y.place(F64(level))
+  above = min(y + 4.0, @limit_label.y - 15.0)
+  baseline = if y <= @limit and above >= 12.0 { above } else { max(y + 4.0, @limit_label.y + 19.0) }
+
+  <g class="wanted">
+    <line x1={@front} x2={@back} y1={y} y2={y}/>
+    <text x={@limit_label.x} y={baseline}>"Wanted {level} dB"</text>
+  </g>
 }
 
 view Curve(coverage: Coverage, ...g) {

@@ -1,6 +1,6 @@
 // The sample's chart runs from 72 dB at y = 146 to 108 dB at y = 8.
 import test_tabs { css }
-import ../pages { drawn, open_sample }
+import ../pages { drawn, enter, open_sample }
 
 with test_tabs
 
@@ -11,6 +11,32 @@ test "the line has the reference's levels, and the fence is drawn against its li
   expect points.contains(" 254.5,42.2 ")
   expect drawn(tab, ".current circle", "cx") == 704 and drawn(tab, ".current circle", "cy") == 121
   expect drawn(tab, ".limit-line", "y1") == 39
+}
+
+test "the wanted level is drawn across the crowd, for as long as there is one" {
+  tab = open_sample()
+  tab.click("Field")
+  enter(tab, "Wanted level (dB)", "90")
+  expect tab.texts(css("#levels .wanted text")) == ["Wanted 90.0 dB"]
+  expect ["x1", "x2", "y1", "y2"].filter_map(name => drawn(tab, ".wanted line", name))
+    == [126, 383, 77, 77]
+  enter(tab, "Wanted level (dB)", "")
+  expect tab.count(css("#levels .wanted")) == 0
+}
+
+test "the wanted level's label stays on the chart, and clear of the fence limit's" {
+  set_time_limit(2m)
+  tab = open_sample()
+  tab.click("Field")
+  for limit in [72, 100, 108] {
+    enter(tab, "Fence limit (dB)", "{limit}")
+    for wanted in [30, limit - 1, limit, limit + 2, 150] {
+      enter(tab, "Wanted level (dB)", "{wanted}")
+      (chart, label) = (tab.bounding_box(css("#levels")), tab.bounding_box(css(".wanted text")))
+      expect chart.y <= label.y and label.y + label.height <= chart.y + chart.height
+      expect not label.overlaps(tab.bounding_box(css(".limit-line + text")))
+    }
+  }
 }
 
 test "pointing at the chart reads off the level there" {

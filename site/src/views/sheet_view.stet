@@ -65,6 +65,9 @@ view Facts() {
       <dt>"In the field"</dt>
       <dd>"{desk.coverage.average} ±{desk.coverage.unevenness} dB"</dd>
     </div>
+    if desk.plan.wanted_level is some(level) {
+      <div><dt>"Wanted level"</dt><dd>"{level} dB"</dd></div>
+    }
     <div><dt>"At the fence"</dt><dd>"{desk.coverage.fence} dB"</dd></div>
     <div><dt>"Fence limit"</dt><dd>"{desk.plan.fence_limit} dB"</dd></div>
   </dl>

@@ -1,6 +1,6 @@
 import json
 import test_tabs { BrowserTab, css }
-import ../pages { open_plan, open_sample }
+import ../pages { enter, open_plan, open_sample }
 import ../rules/chain { Angle, Chain, Degrees, Kind }
 import ../rules/field { Mark }
 import ../rules/plan { Plan }
@@ -112,6 +112,17 @@ test "a hang that's only within the limit once it's turned down says so on its s
   tab.click("Pinning sheet")
   expect fact(tab, "At the fence") == "70.0 dB"
   expect fact(tab, "Gain") == "-8.6 dB"
+}
+
+test "the sheet lists the wanted level, until that's emptied" {
+  tab = open_plan(Plan { ..plain_plan([1, 2, 5], hole: 6), wanted_level: 97 })
+  tab.click("Pinning sheet")
+  expect fact(tab, "Wanted level") == "97.0 dB" and fact(tab, "In the field") == "95.6 ±5.25 dB"
+  tab.click("Close")
+  tab.click("Field")
+  enter(tab, "Wanted level (dB)", "")
+  tab.click("Pinning sheet")
+  expect fact(tab, "Wanted level") is none
 }
 
 fn amount(tab: BrowserTab, name: Str) -> Tenths? { Tenths.read((try fact(tab, name)).cut(' ').0) }
