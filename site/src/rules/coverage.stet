@@ -1,8 +1,9 @@
 // The figures that a plan is judged by. They're rounded here, once, so that what the page shows is
 // what it decides by.
 import math
+import ./field { Field }
 import ./plan { Plan }
-import ./rig { Tenths }
+import ./rig { Rig, Tenths }
 import ./sound { Sound }
 
 const listener_count = 61
@@ -20,9 +21,22 @@ pub data Coverage {
   fence: Tenths,
 }
 
+// The gain is added after rounding, so a step of gain moves both figures by exactly that step.
 pub fn Coverage.of(plan: Plan) -> Coverage {
-  sound = Sound.of(plan.rig)
-  field = plan.field
+  estimate(Rig { ..plan.rig, gain: 0 }, plan.field).louder_by(plan.rig.gain)
+}
+
+pub fn Coverage.louder_by(self, gain: Tenths) -> Coverage {
+  Coverage {
+    listeners: @listeners.map(it => Listener { ..it, level: it.level + F64(gain) }),
+    average: @average + gain,
+    unevenness: @unevenness,
+    fence: @fence + gain,
+  }
+}
+
+fn estimate(rig: Rig, field: Field) -> Coverage {
+  sound = Sound.of(rig)
   (front, back) = (F64(field.barrier().distance), F64(field.back().distance))
   listeners = List.filled_by(listener_count, i => {
     distance = front + (back - front) * F64(i) / F64(listener_count - 1)

@@ -1,3 +1,4 @@
+import ./rig { Gain }
 import ./samples { AnyPlan, mixed_plan, plain_plan }
 import ./slow_estimate
 
@@ -30,6 +31,13 @@ test "any plan has an estimate, from its barrier to its back" (plan: Plan) {
   expect coverage.listeners.all(it => it.level.is_finite())
   expect coverage.listeners[0].distance == F64(plan.field.barrier().distance)
   expect (coverage.listeners[60].distance - F64(plan.field.back().distance)).abs() < 1e-9
+}
+
+test "the gain moves the average and the fence by just as much" (plan: Plan, gain: Gain) {
+  (before, step) = (Coverage.of(plan), gain - plan.rig.gain)
+  after = Coverage.of(Plan { ..plan, rig: Rig { ..plan.rig, gain } })
+  expect after.average == before.average + step and after.fence == before.fence + step
+  expect after.unevenness == before.unevenness
 }
 
 // How far apart the floats' rounding may leave two versions of a level, in decibels.
