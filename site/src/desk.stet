@@ -5,7 +5,7 @@ import ./rules/coverage { Coverage }
 import ./rules/examples { Example }
 import ./rules/hang { Hang }
 import ./rules/plan { Plan }
-import ./rules/proposal { Proposal, adopt, differs_only_in_pinning, is_improvement }
+import ./rules/proposal { Proposal, adopt, differs_only_in_setup, is_improvement }
 import ./rules/rig { Gain, Loudness }
 import ./rules/sound { Sound }
 
@@ -53,11 +53,11 @@ pub fn replace_plan(other: Plan) { change(plan => plan = copy other) }
 
 // This is the only way from a proposal into the plan.
 pub fn use_proposal(proposal: Proposal) {
-  // What's saved is the plan on the screen, or a more even pinning of it that keeps the limits.
+  // What's saved is the plan on the screen, or a more even setup of it that keeps the limits.
   claim never uses Storage except [save]
   claim before save(next) {
     next == old @plan
-      or (is_improvement(next, old @plan) and differs_only_in_pinning(next, old @plan))
+      or (is_improvement(next, old @plan) and differs_only_in_setup(next, old @plan))
   }
 
   // Nothing but the proposal can take the plan's place, and one like that always does.

@@ -22,6 +22,9 @@ pub fn HookRange.of(lowest: HookHeight?, highest: HookHeight?) -> HookRange? {
   if are_in_order(lowest, highest) { HookRange { lowest, highest } } else { none }
 }
 
+// A range counts only once both its ends are entered.
+pub fn HookRange.ends(self) -> (HookHeight, HookHeight)? { (try @lowest, try @highest) }
+
 // `wanted_level` is for the crowd's average. It and the two after it bind only proposals.
 pub data Plan is Json {
   title: Text,

@@ -3,15 +3,24 @@
 import ./chain { Angle }
 import ./coverage { Coverage }
 import ./plan { Plan, headroom }
-import ./rig { Frame, Rig, Tenths }
+import ./rig { Frame, Gain, HookHeight, Rig, Tenths }
 
-// How many decibels a proposal may take off the crowd's average level.
+// How many decibels a proposal may take off the crowd's average level, if no level is wanted.
 pub const max_loss: Tenths = 3
 
 // The angles go with a hole for the hook, since the two together set where the chain points.
-pub data Proposal { hinges: List<Angle>, hole: Int }
+pub data Proposal { hinges: List<Angle>, hole: Int, hook_height: HookHeight, gain: Gain }
 
-pub type Verdict = better | no_more_even | too_loud | too_quiet | too_low | does_not_fit
+pub type Verdict =
+  | better
+  | no_more_even
+  | too_loud
+  | too_quiet
+  | off_level
+  | too_low
+  | gain_not_allowed
+  | height_not_allowed
+  | does_not_fit
 
 // What a proposal has to keep to replace a plan's angles: the most at the fence, the least that
 // the crowd gets on average, and the least room below the chain, in meters.
@@ -20,13 +29,18 @@ pub data Limits { fence: Tenths, average: Tenths, clearance: F64 }
 pub fn Limits.of(plan: Plan) -> Limits {
   Limits {
     fence: plan.fence_limit,
-    average: Coverage.of(plan).average - max_loss,
+    average: plan.wanted_level else (Coverage.of(plan).average - max_loss),
     clearance: if plan.clearance() < headroom { plan.clearance() } else { headroom },
   }
 }
 
 pub fn Proposal.of(plan: Plan) -> Proposal {
-  Proposal { hinges: plan.rig.chain.hinges, hole: plan.rig.frame.hole }
+  Proposal {
+    hinges: plan.rig.chain.hinges,
+    hole: plan.rig.frame.hole,
+    hook_height: plan.rig.hook_height,
+    gain: plan.rig.gain,
+  }
 }
 
 // Returns the plan as it would be, or none if the rig doesn't have those hinges, pins or hole.
@@ -36,19 +50,23 @@ pub fn Proposal.tried_on(self, plan: Plan) -> Plan? {
   claim (result is not none)
     == (has_pins and has_hole and @hinges.size == plan.rig.chain.hinges.size)
   claim if result is some(tried) {
-    Proposal.of(tried) == self and differs_only_in_pinning(tried, plan)
+    Proposal.of(tried) == self and differs_only_in_setup(tried, plan)
   }
 
   if @hole < 1 or @hole > plan.rig.frame.holes { return none }
   var tried = copy plan
   tried.rig.chain = try plan.rig.chain.with_hinges(@hinges)
   tried.rig.frame.hole = @hole
+  tried.rig.hook_height = @hook_height
+  tried.rig.gain = @gain
   tried
 }
 
-pub spec fn differs_only_in_pinning(a: Plan, b: Plan) -> Bool {
+// The setup is the angles, the hole, the hook's height and the gain.
+pub spec fn differs_only_in_setup(a: Plan, b: Plan) -> Bool {
   Plan { ..a, rig: b.rig } == b
-    and Rig { ..a.rig, chain: b.rig.chain, frame: b.rig.frame } == b.rig
+    and Rig { ..a.rig, chain: b.rig.chain, frame: b.rig.frame, hook_height: 2, gain: 0 }
+      == Rig { ..b.rig, hook_height: 2, gain: 0 }
     and Frame { ..a.rig.frame, hole: 1 } == Frame { ..b.rig.frame, hole: 1 }
     and a.rig.chain.pins == b.rig.chain.pins
     and a.rig.chain.cabinets == b.rig.chain.cabinets
@@ -57,9 +75,16 @@ pub spec fn differs_only_in_pinning(a: Plan, b: Plan) -> Bool {
 // Both plans are estimated afresh, so a proposal that was made for an earlier plan gets no credit.
 pub fn Proposal.verdict(self, plan: Plan) -> Verdict {
   tried = @tried_on(plan) else return :does_not_fit
+  (lowest, highest) = plan.hook_range.ends() else (plan.rig.hook_height, plan.rig.hook_height)
+  if @hook_height < lowest or @hook_height > highest { return :height_not_allowed }
+  may_set_gain = plan.wanted_level is not none
+  if may_set_gain and @gain > plan.highest_gain { return :gain_not_allowed }
+  if not may_set_gain and @gain != plan.rig.gain { return :gain_not_allowed }
+
   (proposed, limits) = (Coverage.of(tried), Limits.of(plan))
   if proposed.fence > limits.fence { return :too_loud }
   if proposed.unevenness >= Coverage.of(plan).unevenness { return :no_more_even }
+  if plan.wanted_level is some(wanted) and proposed.average != wanted { return :off_level }
   if proposed.average < limits.average { return :too_quiet }
   if tried.clearance() >= limits.clearance { :better } else { :too_low }
 }
@@ -70,6 +95,11 @@ pub fn adopt(edit plan: Plan, proposal: Proposal) -> Verdict {
 
   // Whatever the rule says, a chain that people could walk under is still one.
   claim if (old plan).clearance() >= 2.5 { plan.clearance() >= 2.5 }
+
+  // Nor are the amplifiers ever turned up past their limit, or the hook moved out of its range.
+  claim plan.rig.gain <= max(old plan.rig.gain, old plan.highest_gain)
+  claim plan.rig.hook_height <= max(old plan.rig.hook_height, (old plan.hook_range.highest) else 2)
+  claim plan.rig.hook_height >= min(old plan.rig.hook_height, (old plan.hook_range.lowest) else 40)
 
   // A proposal like that is always taken, just as it was offered, and any other changes nothing.
   claim (result == :better)
@@ -91,6 +121,22 @@ pub fn adopt(edit plan: Plan, proposal: Proposal) -> Verdict {
 pub spec fn is_improvement(after: Plan, before: Plan) -> Bool {
   Coverage.of(after).unevenness < Coverage.of(before).unevenness
     and Coverage.of(after).fence <= before.fence_limit
-    and Coverage.of(before).average - Coverage.of(after).average <= 3.0
     and (after.clearance() >= 2.5 or after.clearance() >= before.clearance())
+    and has_the_right_level(after, before)
+    and has_the_right_height(after, before)
+}
+
+spec fn has_the_right_level(after: Plan, before: Plan) -> Bool {
+  average = Coverage.of(after).average
+  match before.wanted_level {
+    some(wanted) => average == wanted and after.rig.gain <= before.highest_gain
+    none => Coverage.of(before).average - average <= 3.0 and after.rig.gain == before.rig.gain
+  }
+}
+
+spec fn has_the_right_height(after: Plan, before: Plan) -> Bool {
+  match (before.hook_range.lowest, before.hook_range.highest) {
+    (some(lowest), some(highest)) => lowest <= after.rig.hook_height <= highest
+    else => after.rig.hook_height == before.rig.hook_height
+  }
 }

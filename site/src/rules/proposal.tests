@@ -1,14 +1,15 @@
+import ./examples { Example }
 import ./field { Height, Mark }
 import ./hang { Hang }
-import ./rig { Tenths }
-import ./samples { mixed_plan, plain_plan, small_rig }
+import ./plan { HookRange }
+import ./samples { low_rig, mixed_plan, pinning, plain_plan, small_rig }
 import ./slow_estimate
 
 // By the reference, this is ±8.34 dB, with 72.8 dB at the fence.
 fn steep() -> Plan { plain_plan([2, 5, 10], hole: 7) }
 
 // This is ±5.25 dB, with 78.594 dB at the fence.
-const gentle = Proposal { hinges: [1, 2, 5], hole: 6 }
+const gentle = Proposal { hinges: [1, 2, 5], hole: 6, hook_height: 10, gain: 0 }
 
 test "a more even proposal is adopted, even right at the limit" {
   var plan = Plan { ..steep(), fence_limit: 78.6 }
@@ -42,9 +43,9 @@ test "a proposal for other hardware doesn't fit" {
 test "a proposal may cost the crowd 3.0 dB on average, and no more" {
   before = Plan { ..small_rig(), fence_limit: 100 }
   var plan = copy before
-  expect adopt(edit plan, Proposal { hinges: [2, 2, 4], hole: 9 }) == :too_quiet and plan == before
-  expect adopt(edit plan, Proposal { hinges: [2, 2, 5], hole: 9 }) == :better
-  expect Proposal.of(plan) == Proposal { hinges: [2, 2, 5], hole: 9 }
+  expect adopt(edit plan, pinning(before, [2, 2, 4], 9)) == :too_quiet and plan == before
+  expect adopt(edit plan, pinning(before, [2, 2, 5], 9)) == :better
+  expect Proposal.of(plan) == pinning(before, [2, 2, 5], 9)
 }
 
 // The claims go by the rounded figures of the same estimate that the code uses. This judges what's
@@ -53,7 +54,7 @@ test "nobody is worse off for a proposal, by the slow estimate" (pins: [Pick; 4]
   set_time_limit(120s)
   var before = mixed_plan()
   before.rig.frame.hole = 7
-  proposal = Proposal { hinges: pins.map(i => before.rig.chain.pins[i]), hole: hole + 1 }
+  proposal = pinning(before, pins.map(i => before.rig.chain.pins[i]), hole + 1)
   tried = proposal.tried_on(before) else panic("the proposal doesn't fit")
   fence = slow_estimate.fence_level(tried)
   gained = slow_estimate.unevenness(before) - slow_estimate.unevenness(tried)
@@ -80,7 +81,7 @@ test "the crowd never loses over 3.0 dB to a proposal, by the slow estimate" {
   var has_met_a_shade_over = false
   for hole in 1..=32 {
     for upper in before.rig.chain.pins {
-      proposal = Proposal { hinges: [upper, 3, 5], hole }
+      proposal = pinning(before, [upper, 3, 5], hole)
       tried = proposal.tried_on(before) else panic("the proposal doesn't fit")
       var plan = copy before
       _ = adopt(edit plan, proposal)
@@ -111,9 +112,9 @@ test "a proposal is refused for its height just when it comes down under 2.5 m" 
   var before = mixed_plan()
   before.field.move(0, Mark(10, ground))
   for i, pick in from { before.rig.chain.bend(i, before.rig.chain.pins[pick]) }
-  proposal = Proposal { hinges: to.map(i => before.rig.chain.pins[i]), hole: hole + 1 }
   for tenths in 40..=50 {
     before.rig.hook_height = ground + Tenths.units(tenths)
+    proposal = pinning(before, to.map(i => before.rig.chain.pins[i]), hole + 1)
     tried = proposal.tried_on(before) else panic("the proposal doesn't fit")
     (was, would_be) = (Coverage.of(before), Coverage.of(tried))
     sounds_right = would_be.unevenness < was.unevenness
@@ -125,6 +126,77 @@ test "a proposal is refused for its height just when it comes down under 2.5 m" 
     _ = adopt(edit plan, proposal)
     expect plan == if sounds_right and not comes_down { tried } else { before }
   }
+}
+
+fn wanting_97() -> Plan {
+  Plan { ..Example.festival.plan(), fence_limit: 85, wanted_level: 97 }
+}
+
+const curve_k = Proposal {
+  hinges: [0, 0, 0, 0, 0, 2, 3, 3, 7.5, 10, 10],
+  hole: 14,
+  hook_height: 10,
+  gain: -3.7,
+}
+
+// Checks that the plan becomes the proposal's if that's taken, and otherwise stays as it is.
+fn put_to_rule(proposal: Proposal, before: Plan) -> Verdict {
+  var plan = copy before
+  verdict = adopt(edit plan, proposal)
+  expect if verdict == :better { Proposal.of(plan) == proposal } else { plan == before }
+  verdict
+}
+
+test "with a wanted level, a proposal is taken only at just that level" {
+  coverage = Coverage.of(curve_k.tried_on(wanting_97()) else panic("the proposal doesn't fit"))
+  expect coverage.unevenness == 1.49 and coverage.average == 97 and coverage.fence == 84.8
+  expect put_to_rule(curve_k, wanting_97()) == :better
+  expect put_to_rule(Proposal { ..curve_k, gain: each(-3.8, -3.6) }, wanting_97()) == :off_level
+}
+
+test "the highest gain, the fence limit and the range can each be met exactly, but not passed" {
+  plan = wanting_97()
+  expect put_to_rule(curve_k, Plan { ..plan, highest_gain: -3.7 }) == :better
+  expect put_to_rule(curve_k, Plan { ..plan, highest_gain: -3.8 }) == :gain_not_allowed
+  expect put_to_rule(curve_k, Plan { ..plan, fence_limit: 84.8 }) == :better
+  expect put_to_rule(curve_k, Plan { ..plan, fence_limit: 84.7 }) == :too_loud
+  (hook_range, verdict) = each(
+    (HookRange { lowest: 10, highest: 10 }, Verdict.better),
+    (HookRange { lowest: 10.1, highest: 13 }, Verdict.height_not_allowed),
+    (HookRange { lowest: 7, highest: 9.9 }, Verdict.height_not_allowed),
+  )
+
+  expect put_to_rule(curve_k, Plan { ..plan, hook_range }) == verdict
+}
+
+test "a wanted level takes the place of the 3.0 dB rule" {
+  plan = Plan { ..wanting_97(), wanted_level: 90 }
+  expect put_to_rule(Proposal { ..curve_k, gain: -10.7 }, plan) == :better
+}
+
+test "without a wanted level the gain stays, even above the highest" {
+  var plan = Plan { ..wanting_97(), wanted_level: none }
+  expect put_to_rule(curve_k, plan) == :gain_not_allowed
+  (plan.rig.gain, plan.highest_gain) = (-3.7, -10)
+  expect put_to_rule(curve_k, plan) == :better
+}
+
+test "the hook stays at its height until both ends of its range are entered" {
+  hook_range = each(HookRange {}, HookRange { lowest: 11 }, HookRange { highest: 13 })
+  plan = Plan { ..steep(), hook_range }
+  expect put_to_rule(gentle, plan) == :better
+  expect put_to_rule(Proposal { ..gentle, hook_height: 11 }, plan) == :height_not_allowed
+}
+
+// This curve's lowest corner is about 3.5 m below its hook, and it's louder at the fence higher up.
+test "the lowest corner and the fence are judged at the proposed height" {
+  var plan = Plan { ..low_rig(6.5), hook_range: HookRange { lowest: 5, highest: 13 } }
+  curled = pinning(plan, [0, 0.5, 0.5, 3, 10, 10, 10, 10, 10, 10, 10], 15)
+  expect put_to_rule(Proposal { ..curled, hook_height: 6 }, plan) == :better
+  expect put_to_rule(Proposal { ..curled, hook_height: 5.9 }, plan) == :too_low
+  plan.fence_limit = Coverage.of(curled.tried_on(plan) else panic("it doesn't fit")).fence
+  expect put_to_rule(curled, plan) == :better
+  expect put_to_rule(Proposal { ..curled, hook_height: 8 }, plan) == :too_loud
 }
 
 type Pick = Int where 0 <= it <= 5

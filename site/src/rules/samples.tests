@@ -3,6 +3,7 @@ import ./chain { Angle, Chain, Kind }
 import ./examples { Example }
 import ./field { Field, Mark }
 import ./plan { Plan }
+import ./proposal { Proposal }
 import ./rig { Frame, Hole, HookHeight, Model, Rig }
 
 // Each cabinet is 40 cm high and 60 cm deep. The frame is as deep, and hole 4 is its middle.
@@ -53,6 +54,11 @@ pub fn low_rig(hook_height: HookHeight) -> Plan {
   for i in 0..plan.rig.chain.hinges.size { plan.rig.chain.bend(i, 5) }
   (plan.rig.frame.hole, plan.rig.hook_height) = (16, hook_height)
   plan
+}
+
+// A proposal that leaves the plan's hook height and gain as they are.
+pub fn pinning(plan: Plan, hinges: [Angle], hole: Int) -> Proposal {
+  Proposal { ..Proposal.of(plan), hinges, hole }
 }
 
 // A generated Chain has only a few cabinets, since few long ones keep its claims by chance. A test

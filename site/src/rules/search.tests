@@ -1,5 +1,5 @@
 import ./examples { Example }
-import ./samples { AnyPlan, low_rig, plain_plan }
+import ./samples { AnyPlan, low_rig, pinning, plain_plan }
 
 fn searched(plan: Plan, may_move_hook: Bool = true) -> Proposal {
   var search = Search(plan, may_move_hook)
@@ -31,7 +31,7 @@ test "no pinning of a short chain that keeps the limits beats the one that's fou
   for hole in 1..=7 {
     for i, upper in plan.rig.chain.pins {
       for lower in plan.rig.chain.pins[i..] {
-        other = Trial(tried(Proposal { hinges: [upper, lower], hole }, plan), limits)
+        other = Trial(tried(pinning(plan, [upper, lower], hole), plan), limits)
         expect other.is_ruled_out or not other.beats(found)
       }
     }
@@ -42,7 +42,7 @@ test "no pinning of a short chain that keeps the limits beats the one that's fou
 test "the search gets as close to the height limit as a known good curve does" {
   set_time_limit(120s)
   plan = low_rig(6.5)
-  known = Proposal { hinges: [0, 0, 0, 0, 0, 0, 7.5, 10, 10, 10, 10], hole: 11 }
+  known = pinning(plan, [0, 0, 0, 0, 0, 0, 7.5, 10, 10, 10, 10], 11)
   expect known.verdict(plan) == :better and Coverage.of(tried(known, plan)).unevenness == 2.10
   found = searched(plan)
   expect found.verdict(plan) == :better and Coverage.of(tried(found, plan)).unevenness <= 2.10
@@ -54,7 +54,10 @@ test "whatever the plan, the search holds no curve that's too quiet or too low" 
   for _ in 0..20 {
     search.advance()
     held = tried(search.proposal(), plan)
-    expect Coverage.of(plan).average - Coverage.of(held).average <= 3
+    if plan.wanted_level is none {
+      expect Coverage.of(plan).average - Coverage.of(held).average <= 3
+    }
+
     expect held.clearance() >= 2.5 or held.clearance() >= plan.clearance()
   }
 }

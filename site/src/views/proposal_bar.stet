@@ -63,7 +63,7 @@ view Outcome(proposal: Proposal, coverage: Coverage) {
       </p>
       <TurnDown/>
     }
-    :no_more_even | :too_quiet | :too_low | :does_not_fit => {
+    else => {
       <p>
         <b>"Nothing more even was found within the limits."</b>
         <small>"The search ended at ±{coverage.unevenness} dB, so your angles stay."</small>
