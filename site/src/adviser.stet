@@ -11,20 +11,20 @@ const cabinets_per_frame = 240
 data Offer { made_for: Plan, proposal: Proposal }
 
 var offer: Offer? = none
-pub var trials = 0
+pub var progress = 0.0
 
 pub live proposal = if @offer?.made_for == desk.plan { @offer?.proposal } else { none }
 pub live preview = @proposal?.tried_on(desk.plan)
 pub live coverage = @preview.map(plan => Coverage.of(plan))
 
-pub action propose(may_move_hook: Bool) {
+pub action propose(may_change_hole: Bool) {
   restart if running
 
   made_for = copy desk.plan
-  var search = Search(made_for, may_move_hook)
+  var search = Search(made_for, may_change_hole)
   while not search.is_done() {
     for _ in 0..cabinets_per_frame / made_for.rig.chain.cabinets.size { search.advance() }
-    @trials = search.trials
+    @progress = search.progress()
     @offer = Offer { made_for, proposal: search.proposal() }
     _ = await Window.next_frame()
     if desk.plan != made_for {

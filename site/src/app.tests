@@ -217,5 +217,5 @@ test "the checkbox's label isn't missed either, when a warning moves it" {
   tab.type("Hook height (m)", "3")
   pull(tab, css(".bar label"), 0.0)
   tab.pointer_up()
-  expect not tab.is_checked("May move the hook") and saved(tab).rig.hook_height == 3
+  expect not tab.is_checked("May change the hole") and saved(tab).rig.hook_height == 3
 }

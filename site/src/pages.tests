@@ -39,6 +39,11 @@ pub fn pull(tab: BrowserTab, part: Str, pixels: F64) {
   for share in [0.5, 1.0] { tab.point_at(css("html"), x + pixels * share, y) }
 }
 
+// Reads a figure from the pinning sheet, while that's open.
+pub fn fact(tab: BrowserTab, name: Str) -> Text? {
+  tab.texts(css("dialog .facts dd"))[try tab.texts(css("dialog .facts dt")).find(name)]
+}
+
 pub fn saved(tab: BrowserTab) -> Plan {
   json.try_decode<Plan>(tab.stored(:unsent, "plan") else "") else panic("no plan is saved")
 }

@@ -6,8 +6,12 @@ import ./coverage { Coverage }
 import ./hang { Hang }
 import ./plan { Plan }
 import ./proposal { Limits, Proposal }
+import ./rig { Tenths }
 
-pub const trial_count = 1500
+// The search takes longer if it has more than the angles and the hole to choose.
+fn trial_count(plan: Plan) -> Int {
+  if plan.hook_range.ends() is none { 1500 } else { 4000 }
+}
 
 // The first trials are fresh curves, so that a poor start doesn't hold the search back.
 const fresh_trials = 200
@@ -18,17 +22,20 @@ const polishing_trials = 200
 // At first, a step that's this many decibels worse is still often taken.
 const first_temperature = 0.15
 
-// A trial that's too quiet for the crowd or hangs too low is ruled out, and the search never goes
-// on from it. It may go on from one that's too loud, as the starting angles themselves may be.
+// A trial that's too quiet for the crowd or hangs too low is ruled out. The search goes on from
+// one only until it has another, since bringing the hook into its range may rule out the start. It
+// may go on from one that's too loud, as the starting angles themselves may be.
 type Trial { plan: Plan, is_too_loud: Bool, is_ruled_out: Bool, cost: F64 }
 
 fn Trial.new(take plan: Plan, limits: Limits) -> Trial {
   (coverage, hang) = (Coverage.of(plan), Hang.of(plan.rig))
   excess = max(F64(coverage.fence - limits.fence), 0.0)
   clearance = plan.clearance()
-  is_ruled_out = coverage.average < limits.average or clearance < limits.clearance
-  buried = max(-clearance, 0.0)
-  cost = F64(coverage.unevenness) + excess + overshoot(plan, hang) + 10.0 * buried
+  is_too_quiet = plan.wanted_level is none and coverage.average < limits.average
+  is_ruled_out = is_too_quiet or clearance < limits.clearance
+  shortfall = max(F64(limits.average - coverage.average), 0.0)
+  sunk = max(limits.clearance - clearance, 0.0) + max(-clearance, 0.0)
+  cost = F64(coverage.unevenness) + excess + overshoot(plan, hang) + 10.0 * (shortfall + sunk)
   Trial { plan, is_too_loud: excess > 0.0, is_ruled_out, cost }
 }
 
@@ -46,38 +53,48 @@ fn overshoot(plan: Plan, hang: Hang) -> F64 {
   max(least, 0.0)
 }
 
-// Any trial that keeps the fence limit beats every one that doesn't.
+// Any trial that isn't ruled out beats every one that is, and so for the fence limit after that.
 fn Trial.beats(self, other: Trial) -> Bool {
+  if @is_ruled_out != other.is_ruled_out { return other.is_ruled_out }
   if @is_too_loud == other.is_too_loud { @cost < other.cost } else { other.is_too_loud }
 }
 
 pub type Search {
-  may_move_hook: Bool,
+  may_change_hole: Bool,
   limits: Limits,
   dice: random.Rng,
   current: Trial,
   best: Trial,
-  pub readonly trials: Int = 0,
+  trials: Int = 0,
 }
 
-pub fn Search.new(plan: Plan, may_move_hook: Bool) -> Search {
+pub fn Search.new(plan: Plan, may_change_hole: Bool) -> Search {
   limits = Limits.of(plan)
-  start = Trial(plan, limits)
-  Search { may_move_hook, limits, dice: random.new(1), current: start, best: start }
+  start = Trial(with_hook_at(plan, plan.rig.hook_height), limits)
+  Search { may_change_hole, limits, dice: random.new(1), current: start, best: start }
 }
 
-pub fn Search.is_done(self) -> Bool { @trials >= trial_count }
+pub fn Search.progress(self) -> F64 { F64(@trials) / F64(trial_count(@best.plan)) }
+pub fn Search.is_done(self) -> Bool { @trials >= trial_count(@best.plan) }
 pub fn Search.proposal(self) -> Proposal { Proposal.of(@best.plan) }
 
 pub fn Search.advance(edit self) {
   if @is_done() { return }
-  if @trials >= trial_count - polishing_trials { @current = @best }
+  if @trials >= trial_count(@best.plan) - polishing_trials { @current = @best }
   trial = Trial(if @trials < fresh_trials { @fresh_curve() } else { @nudged() }, @limits)
-  temperature = first_temperature * (1.0 - F64(@trials) / F64(trial_count)).powi(2)
+  temperature = first_temperature * (1.0 - @progress()).powi(2)
   @trials += 1
-  if trial.is_ruled_out { return }
+  if trial.is_ruled_out and not @current.is_ruled_out { return }
   if trial.beats(@best) { @best = trial }
-  if trial.cost <= @current.cost - temperature * @dice.float().ln() { @current = trial }
+  is_taken = trial.cost <= @current.cost - temperature * @dice.float().ln()
+  if is_taken or trial.is_ruled_out != @current.is_ruled_out { @current = trial }
+}
+
+// Moves the hook to this height, or to the nearest in its range. Without a range, it stays.
+fn with_hook_at(take plan: Plan, height: Tenths) -> Plan {
+  (lowest, highest) = plan.hook_range.ends() else return plan
+  plan.rig.hook_height = height.clamp(lowest, highest)
+  plan
 }
 
 // Makes a J, which is nearly straight at the top and tightens toward the bottom.
@@ -91,15 +108,16 @@ fn Search.fresh_curve(edit self) -> Plan {
     chain.bend(i, degrees(tightest * (F64(i + 1) / F64(count)).pow(power)))
   }
 
-  if @may_move_hook {
+  if @may_change_hole {
     plan.rig.frame.hook_at(1 + @dice.below(plan.rig.frame.holes))
   }
 
-  plan
+  (lowest, highest) = plan.hook_range.ends() else return plan
+  with_hook_at(plan, lowest + Tenths.units(@dice.below((highest - lowest).units + 1)))
 }
 
-// Moves up to three hinges by one pin each, and now and then the hook by one hole. The angles are
-// then sorted, since crews expect a curve that never straightens on the way down.
+// Moves up to three hinges by one pin each, and now and then the hook by one hole or up to a meter.
+// The angles are sorted, since crews expect a curve that never straightens on the way down.
 fn Search.nudged(edit self) -> Plan {
   var plan = copy @current.plan
   edit chain = plan.rig.chain
@@ -108,11 +126,12 @@ fn Search.nudged(edit self) -> Plan {
   }
 
   for i, angle in chain.hinges.sorted() { chain.bend(i, angle) }
-  if @may_move_hook and @dice.below(3) == 0 {
+  if @may_change_hole and @dice.below(3) == 0 {
     plan.rig.frame.hook_at(plan.rig.frame.hole + @either_way())
   }
 
-  plan
+  if plan.hook_range.ends() is none or @dice.below(2) == 0 { return plan }
+  with_hook_at(plan, plan.rig.hook_height + Tenths.units(@either_way() * (1 + @dice.below(10))))
 }
 
 fn Search.either_way(edit self) -> Int { 2 * @dice.below(2) - 1 }

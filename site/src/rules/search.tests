@@ -1,8 +1,8 @@
 import ./examples { Example }
 import ./samples { AnyPlan, low_rig, pinning, plain_plan }
 
-fn searched(plan: Plan, may_move_hook: Bool = true) -> Proposal {
-  var search = Search(plan, may_move_hook)
+fn searched(plan: Plan, may_change_hole: Bool = true) -> Proposal {
+  var search = Search(plan, may_change_hole)
   while not search.is_done() { search.advance() }
   search.proposal()
 }
@@ -50,9 +50,13 @@ test "the search gets as close to the height limit as a known good curve does" {
 
 test "whatever the plan, the search holds no curve that's too quiet or too low" (plan: Plan) {
   set_time_limit(120s)
-  var search = Search(plan, true)
+  var search = Search(plan, true), has_kept_the_limits = false
   for _ in 0..20 {
+    // Bringing the hook into its range may leave the start too quiet or too low.
+    has_kept_the_limits =
+      has_kept_the_limits or not search.best.is_ruled_out or search.proposal() == Proposal.of(plan)
     search.advance()
+    if not has_kept_the_limits { continue }
     held = tried(search.proposal(), plan)
     if plan.wanted_level is none {
       expect Coverage.of(plan).average - Coverage.of(held).average <= 3
@@ -89,17 +93,21 @@ test "the search doesn't even things out by putting the chain in the ground" {
 test "the hook stays in its hole if it's told to" {
   plan = plain_plan([2, 5, 10], hole: 7)
   expect searched(plan).hole != 7
-  expect searched(plan, may_move_hook: false).hole == 7
+  expect searched(plan, may_change_hole: false).hole == 7
 }
 
 test "a single cabinet has no hinges to search" {
   expect searched(plain_plan([])).hinges.is_empty()
 }
 
-test "whatever the plan, each kind of trial fits its rig" (plan: Plan, sample: AnyPlan) {
+test "whatever the plan, each kind of trial fits its rig and its range" (
+  plan: Plan,
+  sample: AnyPlan,
+) {
   for start in [plan, sample.plan()] {
     var search = Search(start, true)
-    expect Proposal.of(search.fresh_curve()).tried_on(start) is not none
-    expect Proposal.of(search.nudged()).tried_on(start) is not none
+    for trial in [copy search.current.plan, search.fresh_curve(), search.nudged()] {
+      expect Proposal.of(trial).verdict(start) is not :does_not_fit | :height_not_allowed
+    }
   }
 }

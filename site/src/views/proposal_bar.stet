@@ -4,13 +4,12 @@ import ./clearance
 import ../adviser
 import ../desk
 import ../rules/coverage { Coverage }
-import ../rules/plan { headroom }
+import ../rules/plan { Plan, headroom }
 import ../rules/proposal { Proposal, max_loss }
 import ../rules/rig { Gain }
-import ../rules/search { trial_count }
 import ../words
 
-var may_move_hook = true
+var may_change_hole = true
 
 pub view ProposalBar() {
   <section
@@ -23,7 +22,7 @@ pub view ProposalBar() {
     if adviser.propose.running {
       <p>
         "Trying curves…"
-        <progress aria-hidden="true" max={trial_count} value={adviser.trials}></progress>
+        <progress aria-hidden="true" value={adviser.progress}></progress>
       </p>
       <button on.click={adviser.dismiss()}>"Stop"</button>
     } else if adviser.proposal is some(proposal) and adviser.coverage is some(coverage) {
@@ -32,9 +31,9 @@ pub view ProposalBar() {
     } else {
       <p>"Look for a more even curve that keeps the fence limit."</p>
       <label class="hint">
-        <input type="checkbox" checked={edit @may_move_hook}/>"May move the hook"
+        <input type="checkbox" checked={edit @may_change_hole}/>"May change the hole"
       </label>
-      <button class="primary" on.click={adviser.propose(@may_move_hook)}>
+      <button class="primary" on.click={adviser.propose(@may_change_hole)}>
         <Icon name={icons.sparkles}/>
         "Propose angles"
       </button>
@@ -49,9 +48,7 @@ view Outcome(proposal: Proposal, coverage: Coverage) {
       <p>
         <b>"More even: ±{coverage.unevenness} dB, with {coverage.fence} dB at the fence."</b>
         <small>"{angles} on hole {proposal.hole}, averaging {coverage.average} dB"</small>
-        if adviser.preview is some(plan) and clearance.shortfall(plan) is some(low) {
-          <small class="low">"With these angles, the chain {low}."</small>
-        }
+        if adviser.preview is some(plan) { <Consequences plan={plan}/> }
       </p>
       <button class="primary" on.click={adviser.accept()}>"Use these angles"</button>
     }
@@ -74,10 +71,29 @@ view Outcome(proposal: Proposal, coverage: Coverage) {
   }
 }
 
+// What else changes if the offer is used, which would make this the plan.
+view Consequences(plan: Plan) {
+  if plan.rig.hook_height != desk.plan.rig.hook_height {
+    <small>
+      "The hook's height becomes {plan.rig.hook_height} m"
+      if plan.field.ground_below_hook() != 0 {
+        ", which is {plan.hook_above_ground()} m above the ground"
+      }
+      "."
+    </small>
+  }
+  if clearance.shortfall(plan) is some(low) {
+    <small class="low">"With these angles, the chain {low}."</small>
+  }
+}
+
 view SearchLimits() {
   <small>
     "The limits are {desk.plan.fence_limit} dB at the fence, "
     "an average at most {max_loss} dB below yours, "
+    if desk.plan.hook_range.ends() is some((lowest, highest)) {
+      "a hook height from {lowest} to {highest} m, "
+    }
     "and a chain that's at least {headroom} m up or no lower than yours."
   </small>
 }
@@ -89,7 +105,7 @@ view TurnDown() {
 
   fn retry_at(gain: Gain) {
     desk.set_gain(gain)
-    adviser.propose(@may_move_hook)
+    adviser.propose(@may_change_hole)
   }
 
   if not desk.is_too_loud { return }

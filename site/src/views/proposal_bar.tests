@@ -1,9 +1,10 @@
 // The figures for each pinning here were checked with reference/model.py.
 import test_tabs { BrowserTab, becomes_true, css, open_tab, wait }
-import ../pages { drawn, enter, figures, lean, open_plan, open_sample, pinned, pull, saved }
+import ../pages { drawn, enter, fact, figures, lean, open_plan, open_sample, pinned, pull, saved }
 import ../rules/chain { Angle }
 import ../rules/coverage { Coverage }
-import ../rules/plan { Plan }
+import ../rules/field { Mark }
+import ../rules/plan { HookRange, Plan }
 import ../rules/rig { HookHeight, Loudness }
 import ../rules/samples { low_rig, plain_plan, small_rig }
 
@@ -52,7 +53,7 @@ test "a tighter fence limit costs some evenness, and asking again soon finds not
 
 test "the hook stays put if it may not move" {
   tab = open_sample()
-  tab.click("May move the hook")
+  tab.click("May change the hole")
   search(tab)
   expect said(tab)[1].starts_with("0° 20° 20° on hole 6")
 }
@@ -155,7 +156,7 @@ test "a proposal for a draft goes with it, since it may be too loud for the plan
 // The drag moves the hook to hole 6, where this is the best curve.
 test "a proposal that's offered in the middle of a drag is used when its button is pressed" {
   tab = open_plan(plain_plan([0, 0, 20], hole: 4))
-  tab.click("May move the hook")
+  tab.click("May change the hole")
   pull(tab, css("#chain .hook"), -28.0)
   search_while_dragging(tab, "0° 20° 20°")
   tab.press_in("Use these angles", "enter")
@@ -221,4 +222,51 @@ test "a chain that's already too low is offered no lower a curve, with the warni
   expect tab.has_text(css(".bar .low"), "With these angles, the chain hangs only 2.3 m above")
   tab.click("Use these angles")
   expect lowest_corner(tab) >= 2.28 and Coverage.of(saved(tab)).unevenness < 5.24
+}
+
+test "with a range the hook's height is proposed too, but not with half of one" {
+  set_time_limit(2m)
+  tab = open_tab("/")
+  tab.click("Rigging")
+  enter(tab, "Highest hook height (m)", "13")
+  search(tab)
+  expect said(tab).size == 2
+  tab.click("Use these angles")
+  expect saved(tab).rig.hook_height == 10
+  tab.click("Undo")
+
+  enter(tab, "Lowest hook height (m)", "7")
+  search(tab)
+  expect said(tab)[2..] == ["The hook's height becomes 13.0 m."]
+  tab.click("Use these angles")
+  expect Coverage.of(saved(tab)).unevenness <= 1
+  tab.click("Pinning sheet")
+  expect fact(tab, "Hook height") == "13.0 m" and fact(tab, "Gain") == "0.0 dB"
+}
+
+test "the hook is brought into its range, though my angles would hang too low there" {
+  set_time_limit(2m)
+  tab = open_plan(Plan { ..low_rig(6.5), hook_range: HookRange { lowest: 5, highest: 6 } })
+  search(tab)
+  tab.click("Use these angles")
+  expect 5 <= saved(tab).rig.hook_height <= 6
+  expect lowest_corner(tab) >= 2.5 and Coverage.of(saved(tab)).unevenness <= 4
+}
+
+test "a range is measured as the hook's height is, and the offer gives the sheet's height too" {
+  var plan = Plan { ..plain_plan([1, 2, 5]), hook_range: HookRange { lowest: 12, highest: 12 } }
+  plan.field.move(0, Mark(10, 3))
+  tab = open_plan(plan)
+  search(tab)
+  expect said(tab)[2] == "The hook's height becomes 12.0 m, which is 9.0 m above the ground."
+}
+
+test "nothing is offered in a range that's too low for any curve, and the range is named" {
+  plan = Plan { ..plain_plan([1, 2, 5], hole: 6), hook_range: HookRange { lowest: 2, highest: 3 } }
+  tab = open_plan(plan)
+  search(tab)
+  expect said(tab)[2]
+    == "The limits are 100.0 dB at the fence, an average at most 3.0 dB below yours, "
+      + "a hook height from 2.0 to 3.0 m, and a chain that's at least 2.5 m up or no lower than yours."
+  expect tab.texts(css(".bar button")) == ["Keep mine"] and saved(tab) == plan
 }

@@ -1,6 +1,6 @@
 import json
 import test_tabs { BrowserTab, css }
-import ../pages { enter, open_plan, open_sample }
+import ../pages { enter, fact, open_plan, open_sample }
 import ../rules/chain { Angle, Chain, Degrees, Kind }
 import ../rules/field { Mark }
 import ../rules/plan { Plan }
@@ -98,10 +98,6 @@ test "the room below the chain is measured from the ground, and not from zero" {
   expect open_plan(plan).count(css("main .alert")) == 0
   plan.field.move(0, Mark(10, 5.5))
   expect open_plan(plan).has_text(css("main .alert"), "The chain hangs only 2.4 m above")
-}
-
-fn fact(tab: BrowserTab, name: Str) -> Text? {
-  tab.texts(css("dialog .facts dd"))[try tab.texts(css("dialog .facts dt")).find(name)]
 }
 
 // At full gain this hang leaves 78.6 dB at the fence.
