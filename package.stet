@@ -7,7 +7,7 @@ limits site
   // The modules that can see a proposal aren't those that may edit the plan freely. So a proposal's
   // only way in is desk.use_proposal, where the rule is proved.
   only site/src/adviser may use site/src/rules/search.stet
-  only site/src/views/proposal_bar, site/src/views/level_chart, site/src/views/hardware may use site/src/adviser.stet
+  only site/src/views/proposal_bar, site/src/views/level_chart, site/src/views/hardware, site/src/views/scenery may use site/src/adviser.stet
   only site/src/settings/, site/src/views/chain_view, site/src/views/field_view may use site/src/desk.change, site/src/desk.drag_to
   only site/src/desk may use Storage
 

@@ -45,7 +45,7 @@
 .settings { padding: 4px 14px 14px; }
 .settings [role="tabpanel"] { display: grid; grid-template-columns: minmax(0, 1fr); gap: 8px; padding-top: 8px; }
 .settings h3 { margin: 6px 0 0; font-size: 0.9rem; }
-.entries { display: grid; grid-template-columns: repeat(auto-fill, minmax(112px, 1fr)); gap: 8px; }
+.entries { display: grid; grid-template-columns: repeat(auto-fill, minmax(112px, 1fr)); align-items: end; gap: 8px; }
 .entries label { gap: 2px; color: var(--dim); font-size: 0.78rem; font-weight: 400; }
 .entries :is(input, select) { width: 100%; min-width: 0; color: var(--ink); }
 input:invalid { border-color: var(--bad); outline-color: var(--bad); }

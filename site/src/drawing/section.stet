@@ -13,10 +13,17 @@ pub fn plot_for(plan: Plan, size: Point) -> Plot {
   }
 
   room = (high - low) * 0.12
+  var top = high + 5.0 * room
+
+  // There's room for a proposal's hook too, anywhere in its range.
+  if plan.hook_range.ends() is some((_, highest)) {
+    top = max(top, F64(highest) + (F64(highest) - low) * 0.1)
+  }
+
   fence = F64(plan.field.fence().distance)
   Plot {
     x: Axis { low: 0.0, high: fence * 1.1, start: 62.0, end: size.x - 12.0 },
-    y: Axis { low: low - room, high: high + 5.0 * room, start: size.y - 22.0, end: 0.0 },
+    y: Axis { low: low - room, high: top, start: size.y - 22.0, end: 0.0 },
   }
 }
 

@@ -74,7 +74,7 @@ pub view FieldView() {
       <sound_map.Contours/>
       <scenery.Crowd/>
       <scenery.Ground/>
-      <scenery.Tower/>
+      <scenery.Towers/>
       <scenery.Neighbors/>
       <scenery.Rulers/>
       for index, mark in desk.plan.field.marks key index { <MarkHandle index={index} mark={mark}/> }

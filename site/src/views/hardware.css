@@ -17,3 +17,4 @@
 .plumb path { fill: var(--ink); }
 
 .ghost-chain { fill: #5fe0f012; stroke: var(--cyan); opacity: 0.7; pointer-events: none; }
+.ghost-note { fill: var(--cyan); pointer-events: none; }

@@ -3,6 +3,7 @@ import ../adviser
 import ../desk
 import ../drawing/close_up
 import ../rules/hang { Cabinet, Hang }
+import ../rules/rig { Rig }
 import ../words
 
 // This goes by the saved plan, so the scale holds still under a drag.
@@ -66,13 +67,21 @@ pub view PlumbLine() {
   </g>
 }
 
-// The outline of a chain that's only proposed.
+// The outline of a chain that's only proposed. At another height it would be out of the picture, so
+// it's drawn on the same hook with a note, and the field's drawing shows where it hangs.
 pub view Ghost() {
-  rig = adviser.preview?.rig else return
+  proposed = adviser.preview?.rig else return
+  rig = Rig { ..proposed, hook_height: desk.plan.rig.hook_height }
+  rise = proposed.hook_height - rig.hook_height
 
   <g class="ghost-chain">
     for i, cabinet in Hang.of(rig).cabinets key i {
       <polygon points={@plot.outline(close_up.outline(cabinet, rig))}/>
     }
   </g>
+  if rise != 0 {
+    <text class="ghost-note" x="14" y={close_up.height - 4.0}>
+      "The blue chain hangs {rise.abs()} m {if rise > 0 { "higher" } else { "lower" }}."
+    </text>
+  }
 }

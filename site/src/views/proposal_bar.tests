@@ -1,6 +1,8 @@
 // The figures for each pinning here were checked with reference/model.py.
 import test_tabs { BrowserTab, becomes_true, css, open_tab, wait }
-import ../pages { drawn, enter, fact, figures, lean, open_plan, open_sample, pinned, pull, saved }
+import ../pages {
+  corners, drawn, enter, fact, figures, lean, open_plan, open_sample, pinned, pull, saved,
+}
 import ../rules/chain { Angle }
 import ../rules/coverage { Coverage }
 import ../rules/field { Mark }
@@ -269,4 +271,27 @@ test "nothing is offered in a range that's too low for any curve, and the range 
     == "The limits are 100.0 dB at the fence, an average at most 3.0 dB below yours, "
       + "a hook height from 2.0 to 3.0 m, and a chain that's at least 2.5 m up or no lower than yours."
   expect tab.texts(css(".bar button")) == ["Keep mine"] and saved(tab) == plan
+}
+
+test "a proposal at another height is drawn there in the field, and stays in the close-up" {
+  (height, note): (HookHeight, Str) = each((40, "30.0 m higher"), (6, "4.0 m lower"))
+  hook_range = HookRange { lowest: height, highest: height }
+  tab = open_plan(Plan { ..plain_plan([1, 2, 5], hole: 6), hook_range })
+  search(tab)
+  expect tab.texts(css(".ghost-note")) == ["The blue chain hangs {note}."]
+  expect corners(tab, ".ghost-chain polygon:first-child").all(it => 0.0 < it.y < 580.0)
+
+  // The proposal's tower goes up to the hook's height, by the scale of the one that's 10 m high.
+  (foot, top) = tower(tab, "#field > .tower")
+  (_, proposed) = tower(tab, ".ghost-tower .tower")
+  expect ((foot - proposed) / (foot - top) * 10.0).to_fixed(1) == "{height}" and proposed > 9.0
+  tab.click("Keep mine")
+  expect tab.count(css(".ghost-tower, .ghost-note")) == 0
+}
+
+// Returns where a tower's foot and its hook are drawn.
+fn tower(tab: BrowserTab, selector: Str) -> (F64, F64) {
+  path = tab.attribute(css(selector), "d") else ""
+  numbers = path.words().list().filter_map(word => word.to_float())
+  (numbers[1], numbers[2] + 9.0)
 }

@@ -1,8 +1,10 @@
 // The things that stand in the side view of the field.
 import ./stage
+import ../adviser
 import ../desk
 import ../drawing/section
 import ../rules/field { ear_height }
+import ../rules/hang { Hang }
 
 pub view Ground() {
   <polygon class="ground" points={stage.plot.outline(section.ground(desk.plan, stage.plot))}/>
@@ -27,12 +29,20 @@ pub view Distances(y: F64) {
   }
 }
 
-pub view Tower() {
-  live hook = stage.plot.place(desk.hang.hook)
+// A proposal with another height for the hook is drawn there too.
+pub view Towers() {
+  <Tower hang={desk.hang}/>
+  if adviser.preview?.rig is some(rig) and rig.hook_height != desk.plan.rig.hook_height {
+    <g class="ghost-tower"><Tower hang={Hang.of(rig)}/></g>
+  }
+}
+
+view Tower(hang: Hang) {
+  live hook = stage.plot.place(hang.hook)
   live foot = stage.plot.y.place(F64(desk.plan.field.ground_below_hook()))
 
   <path class="tower" d="M {@hook.x - 15.0} {@foot} V {@hook.y - 9.0} h 15 v 9"/>
-  for i, cabinet in desk.hang.cabinets key i {
+  for i, cabinet in hang.cabinets key i {
     face = stage.plot.place(cabinet.face())
     height = cabinet.height * stage.plot.y.scale()
     <rect class="box" x={face.x - 9.0} y={face.y - height / 2.0} width="11" height={height}/>
