@@ -1,7 +1,7 @@
 // When a proposal may replace the current angles. The search is free to suggest anything, since
 // only this file decides.
 import ./chain { Angle }
-import ./coverage { Coverage }
+import ./coverage { Coverage, Hundredths }
 import ./plan { Plan, headroom }
 import ./rig { Frame, Gain, HookHeight, Rig, Tenths }
 
@@ -22,14 +22,17 @@ pub type Verdict =
   | height_not_allowed
   | does_not_fit
 
-// What a proposal has to keep to replace a plan's angles: the most at the fence, the least that
-// the crowd gets on average, and the least room below the chain, in meters.
-pub data Limits { fence: Tenths, average: Tenths, clearance: F64 }
+// What a proposal has to keep to replace a plan's angles: the unevenness to get under, the most at
+// the fence, the least that the crowd gets on average, and the least room below the chain, in
+// meters.
+pub data Limits { unevenness: Hundredths, fence: Tenths, average: Tenths, clearance: F64 }
 
 pub fn Limits.of(plan: Plan) -> Limits {
+  coverage = Coverage.of(plan)
   Limits {
+    unevenness: coverage.unevenness,
     fence: plan.fence_limit,
-    average: plan.wanted_level else (Coverage.of(plan).average - max_loss),
+    average: plan.wanted_level else (coverage.average - max_loss),
     clearance: if plan.clearance() < headroom { plan.clearance() } else { headroom },
   }
 }
@@ -83,7 +86,7 @@ pub fn Proposal.verdict(self, plan: Plan) -> Verdict {
 
   (proposed, limits) = (Coverage.of(tried), Limits.of(plan))
   if proposed.fence > limits.fence { return :too_loud }
-  if proposed.unevenness >= Coverage.of(plan).unevenness { return :no_more_even }
+  if proposed.unevenness >= limits.unevenness { return :no_more_even }
   if plan.wanted_level is some(wanted) and proposed.average != wanted { return :off_level }
   if proposed.average < limits.average { return :too_quiet }
   if tried.clearance() >= limits.clearance { :better } else { :too_low }

@@ -3,6 +3,7 @@
 import random
 import ./chain { degrees }
 import ./coverage { Coverage }
+import ./gain { least_gain, most_gain }
 import ./hang { Hang }
 import ./plan { Plan }
 import ./proposal { Limits, Proposal }
@@ -10,7 +11,7 @@ import ./rig { Tenths }
 
 // The search takes longer if it has more than the angles and the hole to choose.
 fn trial_count(plan: Plan) -> Int {
-  if plan.hook_range.ends() is none { 1500 } else { 4000 }
+  if plan.wanted_level is none and plan.hook_range.ends() is none { 1500 } else { 4000 }
 }
 
 // The first trials are fresh curves, so that a poor start doesn't hold the search back.
@@ -25,18 +26,46 @@ const first_temperature = 0.15
 // A trial that's too quiet for the crowd or hangs too low is ruled out. The search goes on from
 // one only until it has another, since bringing the hook into its range may rule out the start. It
 // may go on from one that's too loud, as the starting angles themselves may be.
-type Trial { plan: Plan, is_too_loud: Bool, is_ruled_out: Bool, cost: F64 }
+//
+// With a wanted level, `miss` is how far the trial is from it. For a trial that's no more even it's
+// the greatest number, since that one couldn't be offered at any level.
+type Trial { plan: Plan, is_too_loud: Bool, is_ruled_out: Bool, miss: F64 = 0.0, cost: F64 }
 
 fn Trial.new(take plan: Plan, limits: Limits) -> Trial {
-  (coverage, hang) = (Coverage.of(plan), Hang.of(plan.rig))
+  coverage = Coverage.of(plan)
+  if plan.wanted_level is not none { return Trial.at_most_gain(plan, coverage, limits) }
+  var trial = Trial.as_it_is(plan, coverage, limits)
+  if coverage.average < limits.average {
+    trial.is_ruled_out = true
+    trial.cost += 10.0 * F64(limits.average - coverage.average)
+  }
+
+  trial
+}
+
+// Judges all but the crowd's level.
+fn Trial.as_it_is(take plan: Plan, coverage: Coverage, limits: Limits) -> Trial {
   excess = max(F64(coverage.fence - limits.fence), 0.0)
   clearance = plan.clearance()
-  is_too_quiet = plan.wanted_level is none and coverage.average < limits.average
-  is_ruled_out = is_too_quiet or clearance < limits.clearance
-  shortfall = max(F64(limits.average - coverage.average), 0.0)
   sunk = max(limits.clearance - clearance, 0.0) + max(-clearance, 0.0)
-  cost = F64(coverage.unevenness) + excess + overshoot(plan, hang) + 10.0 * (shortfall + sunk)
-  Trial { plan, is_too_loud: excess > 0.0, is_ruled_out, cost }
+  cost = F64(coverage.unevenness) + excess + overshoot(plan, Hang.of(plan.rig)) + 10.0 * sunk
+  Trial { plan, is_too_loud: excess > 0.0, is_ruled_out: clearance < limits.clearance, cost }
+}
+
+// The gain needs no searching, since only one can give the wanted level, or come nearest to it.
+fn Trial.at_most_gain(take plan: Plan, before: Coverage, limits: Limits) -> Trial {
+  gain = max(most_gain(plan, before), least_gain)
+  coverage = before.louder_by(gain - plan.rig.gain)
+  plan.rig.gain = gain
+
+  var trial = Trial.as_it_is(plan, coverage, limits)
+  miss = F64(limits.average - coverage.average).abs()
+  trial.is_too_loud = trial.is_too_loud or coverage.average > limits.average
+  trial.miss = if coverage.unevenness < limits.unevenness { miss } else { F64.max_value() }
+
+  // Steeper costs than these trap the search in the first curve that gives the level.
+  trial.cost += miss + 2.0 * max(F64(coverage.unevenness - limits.unevenness), 0.0)
+  trial
 }
 
 // A chain that points at the sky covers the field evenly with its spill, and wastes its sound. So
@@ -53,10 +82,12 @@ fn overshoot(plan: Plan, hang: Hang) -> F64 {
   max(least, 0.0)
 }
 
-// Any trial that isn't ruled out beats every one that is, and so for the fence limit after that.
+// Each of these counts for more than all that follow it. So if a wanted level can't be met, the
+// best trial is the one that would keep every rule at the highest level below it.
 fn Trial.beats(self, other: Trial) -> Bool {
   if @is_ruled_out != other.is_ruled_out { return other.is_ruled_out }
-  if @is_too_loud == other.is_too_loud { @cost < other.cost } else { other.is_too_loud }
+  if @is_too_loud != other.is_too_loud { return other.is_too_loud }
+  if @miss == other.miss { @cost < other.cost } else { @miss < other.miss }
 }
 
 pub type Search {

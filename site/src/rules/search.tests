@@ -1,4 +1,6 @@
 import ./examples { Example }
+import ./plan { HookRange }
+import ./rig { Gain, Loudness }
 import ./samples { AnyPlan, low_rig, pinning, plain_plan }
 
 fn searched(plan: Plan, may_change_hole: Bool = true) -> Proposal {
@@ -35,6 +37,60 @@ test "no pinning of a short chain that keeps the limits beats the one that's fou
         expect other.is_ruled_out or not other.beats(found)
       }
     }
+  }
+}
+
+test "the gain and the height are chosen together with the angles" {
+  set_time_limit(120s)
+  (festival, square) = (Example.festival.plan(), Example.square.plan())
+  hook_range = HookRange { lowest: 7, highest: 13 }
+  (plan, at_worst) = each(
+    (Plan { ..festival, fence_limit: 82, wanted_level: 95 }, 1.75),
+    (Plan { ..festival, fence_limit: 82, wanted_level: 98, hook_range }, 2.85),
+    (Plan { ..square, fence_limit: 95, wanted_level: 102, highest_gain: 6 }, 0.65),
+  )
+
+  proposal = searched(plan)
+  coverage = Coverage.of(tried(proposal, plan))
+  expect proposal.verdict(plan) == :better and plan.wanted_level == coverage.average
+  expect F64(coverage.unevenness) <= at_worst
+}
+
+// At 30 dB, some hangs are too loud even at the least gain.
+test "a short chain is offered a wanted level if any pinning, height and gain would give it" {
+  set_time_limit(120s)
+  (wanted, fence_limit): (Loudness, Loudness) =
+    each((30, 100), (90, 70), (90, 80), (94, 100), (99, 100))
+  hook_range = HookRange { lowest: 3.8, highest: 4.1 }
+  plan = Plan { ..plain_plan([20, 20], hole: 7), fence_limit, wanted_level: wanted, hook_range }
+  expect (searched(plan).verdict(plan) == :better)
+    == every_setup(plan).any(it => at_level(it, plan, wanted)?.verdict(plan) == :better)
+}
+
+// All that the search may try on a chain of three, at the plan's own gain.
+fn every_setup(plan: Plan) -> List<Proposal> {
+  (lowest, highest) = plan.hook_range.ends() else panic("the plan has no range")
+  var setups = List<Proposal>()
+  for tenths in lowest.units..=highest.units {
+    for hole in 1..=plan.rig.frame.holes {
+      for i, upper in plan.rig.chain.pins {
+        for lower in plan.rig.chain.pins[i..] {
+          setups.push(Proposal {
+            ..pinning(plan, [upper, lower], hole),
+            hook_height: Tenths.units(tenths),
+          })
+        }
+      }
+    }
+  }
+
+  setups
+}
+
+fn at_level(setup: Proposal, plan: Plan, level: Loudness) -> Proposal? {
+  Proposal {
+    ..setup,
+    gain: try Gain.of(setup.gain + level - Coverage.of(tried(setup, plan)).average),
   }
 }
 

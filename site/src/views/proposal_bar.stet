@@ -60,6 +60,14 @@ view Outcome(proposal: Proposal, coverage: Coverage) {
       </p>
       <TurnDown/>
     }
+    :off_level => {
+      <p>
+        <b>"No curve was found that keeps every limit."</b>
+        <small>"This one averages {coverage.average} dB, so your angles stay."</small>
+        <SearchLimits/>
+      </p>
+      <TurnDown/>
+    }
     else => {
       <p>
         <b>"Nothing more even was found within the limits."</b>
@@ -73,6 +81,9 @@ view Outcome(proposal: Proposal, coverage: Coverage) {
 
 // What else changes if the offer is used, which would make this the plan.
 view Consequences(plan: Plan) {
+  if plan.rig.gain != desk.plan.rig.gain {
+    <small>"The gain becomes {plan.rig.gain} dB."</small>
+  }
   if plan.rig.hook_height != desk.plan.rig.hook_height {
     <small>
       "The hook's height becomes {plan.rig.hook_height} m"
@@ -90,7 +101,11 @@ view Consequences(plan: Plan) {
 view SearchLimits() {
   <small>
     "The limits are {desk.plan.fence_limit} dB at the fence, "
-    "an average at most {max_loss} dB below yours, "
+    if desk.plan.wanted_level is some(level) {
+      "an average of {level} dB, a gain of at most {desk.plan.highest_gain} dB, "
+    } else {
+      "an average at most {max_loss} dB below yours, "
+    }
     if desk.plan.hook_range.ends() is some((lowest, highest)) {
       "a hook height from {lowest} to {highest} m, "
     }

@@ -5,6 +5,7 @@ import ../pages {
 }
 import ../rules/chain { Angle }
 import ../rules/coverage { Coverage }
+import ../rules/examples { Example }
 import ../rules/field { Mark }
 import ../rules/plan { HookRange, Plan }
 import ../rules/rig { HookHeight, Loudness }
@@ -294,4 +295,45 @@ fn tower(tab: BrowserTab, selector: Str) -> (F64, F64) {
   path = tab.attribute(css(selector), "d") else ""
   numbers = path.words().list().filter_map(word => word.to_float())
   (numbers[1], numbers[2] + 9.0)
+}
+
+test "with a wanted level the gain is proposed too, and one Undo takes it all back" {
+  set_time_limit(2m)
+  before = Plan { ..Example.festival.plan(), fence_limit: 85, wanted_level: 97 }
+  tab = open_plan(before)
+  expect tab.is_visible("2.4 dB over wanted")
+  search(tab)
+  expect said(tab)[1].ends_with("averaging 97.0 dB")
+  expect said(tab)[2..] == ["The gain becomes -3.7 dB."]
+
+  tab.click("Use these angles")
+  coverage = Coverage.of(saved(tab))
+  expect figures(tab)[1] == "97.0 dB" and coverage.unevenness <= 1.6 and coverage.fence <= 85
+  tab.click("Pinning sheet")
+  expect fact(tab, "Gain") == "-3.7 dB" and fact(tab, "Wanted level") == "97.0 dB"
+  expect fact(tab, "Hook height") == "10.0 m"
+  tab.click("Close")
+  tab.click("Undo")
+  expect saved(tab) == before and tab.is_disabled("Undo")
+}
+
+test "the blue line is the one that the proposal gives once it's used" {
+  hook_range = HookRange { lowest: 12, highest: 12 }
+  tab = open_plan(Plan { ..plain_plan([1, 2, 5], hole: 6), wanted_level: 85, hook_range })
+  search(tab)
+  (front, back) = (levels(tab, ".proposed")[0], levels(tab, ".proposed")[60])
+  tab.click("Use these angles")
+  coverage = Coverage.of(saved(tab))
+  expect coverage.average == 85 and saved(tab).rig.hook_height == 12
+  expect (front - coverage.front()).abs() < 0.05 and (back - coverage.back()).abs() < 0.05
+}
+
+// Reads a curve off the chart by its two lines, the wanted 85 dB and the limit of 100 dB.
+fn levels(tab: BrowserTab, curve: Str) -> List<F64> {
+  (wanted, limit) = (line_height(tab, ".wanted line"), line_height(tab, ".limit-line"))
+  corners(tab, "{curve} polyline").map(it => 85.0 + 15.0 * (it.y - wanted) / (limit - wanted))
+}
+
+fn line_height(tab: BrowserTab, line: Str) -> F64 {
+  tab.attribute(css(line), "y1")?.to_float() else panic("the line isn't drawn")
 }
