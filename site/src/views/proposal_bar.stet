@@ -4,6 +4,7 @@ import ./clearance
 import ../adviser
 import ../desk
 import ../rules/coverage { Coverage }
+import ../rules/gain { gain_to_set }
 import ../rules/plan { Plan, headroom }
 import ../rules/proposal { Proposal, max_loss }
 import ../rules/rig { Gain }
@@ -58,7 +59,7 @@ view Outcome(proposal: Proposal, coverage: Coverage) {
         <small>"This one leaves {coverage.fence} dB at the fence, so your angles stay."</small>
         <SearchLimits/>
       </p>
-      <TurnDown/>
+      <WaysOut/>
     }
     :off_level => {
       <p>
@@ -66,7 +67,7 @@ view Outcome(proposal: Proposal, coverage: Coverage) {
         <small>"This one averages {coverage.average} dB, so your angles stay."</small>
         <SearchLimits/>
       </p>
-      <TurnDown/>
+      <WaysOut/>
     }
     else => {
       <p>
@@ -74,7 +75,7 @@ view Outcome(proposal: Proposal, coverage: Coverage) {
         <small>"The search ended at ±{coverage.unevenness} dB, so your angles stay."</small>
         <SearchLimits/>
       </p>
-      <TurnDown/>
+      <WaysOut/>
     }
   }
 }
@@ -111,6 +112,14 @@ view SearchLimits() {
     }
     "and a chain that's at least {headroom} m up or no lower than yours."
   </small>
+}
+
+view WaysOut() {
+  if desk.plan.wanted_level is none {
+    <TurnDown/>
+  } else if gain_to_set(desk.plan) is some(gain) {
+    <button on.click={desk.set_gain(gain)}>"Set the gain to {gain} dB"</button>
+  }
 }
 
 // If the current angles are too loud at the fence, this offers the cut in gain that would mend

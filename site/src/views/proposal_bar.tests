@@ -8,7 +8,7 @@ import ../rules/coverage { Coverage }
 import ../rules/examples { Example }
 import ../rules/field { Mark }
 import ../rules/plan { HookRange, Plan }
-import ../rules/rig { HookHeight, Loudness }
+import ../rules/rig { Gain, HookHeight, Loudness }
 import ../rules/samples { low_rig, plain_plan, small_rig }
 
 with test_tabs
@@ -337,3 +337,38 @@ fn levels(tab: BrowserTab, curve: Str) -> List<F64> {
 fn line_height(tab: BrowserTab, line: Str) -> F64 {
   tab.attribute(css(line), "y1")?.to_float() else panic("the line isn't drawn")
 }
+
+// With one pin and one hole, there's no other curve to offer.
+test "if nothing is found, the gain can be set within the wanted level and the fence limit" {
+  set_time_limit(2m)
+  (wanted, gain, average, fence): (Loudness, Gain, Str, Str) =
+    each((95, -4.4, "95.0 dB", "85.3 dB"), (99, -1.7, "97.7 dB", "88.0 dB"))
+
+  var plan = one_pin_wanting(wanted)
+  tab = open_plan(plan)
+  tab.click("May change the hole")
+  search(tab)
+  expect buttons(tab) == ["Set the gain to {gain} dB", "Keep mine"] and saved(tab) == plan
+  expect said(tab)[2]
+    == "The limits are 88.0 dB at the fence, an average of {wanted} dB, a gain of at most 0.0 dB, "
+      + "and a chain that's at least 2.5 m up or no lower than yours."
+  tab.click("Set the gain to {gain} dB")
+  plan.rig.gain = gain
+  expect saved(tab) == plan and figures(tab)[1] == average and figures(tab)[2] == fence
+}
+
+test "no gain under -60 dB is suggested" {
+  set_time_limit(2m)
+  tab = open_plan(one_pin_wanting(30))
+  tab.click("May change the hole")
+  search(tab)
+  expect buttons(tab) == ["Keep mine"]
+}
+
+fn one_pin_wanting(level: Loudness) -> Plan {
+  var plan = Plan { ..Example.festival.plan(), wanted_level: level }
+  plan.rig.chain.set_pins([3])
+  plan
+}
+
+fn buttons(tab: BrowserTab) -> List<Text> { tab.texts(css(".bar button")) }

@@ -1,0 +1,20 @@
+import ./examples { Example }
+import ./rig { Loudness }
+
+// At a gain of 0.0, the Festival averages 99.4 dB, with 89.7 dB at the fence.
+fn festival(fence_limit: Loudness, wanted: Loudness, highest_gain: Gain = 0) -> Plan {
+  Plan { ..Example.festival.plan(), fence_limit, wanted_level: wanted, highest_gain }
+}
+
+test "the gain to set is held down by whichever limit is nearest" {
+  expect gain_to_set(festival(82, 102)) == -7.7
+  expect gain_to_set(festival(88, 95)) == -4.4
+  expect gain_to_set(festival(100, 110, highest_gain: 6)) == 6
+  expect gain_to_set(festival(100, 102, highest_gain: 6)) == 2.6
+}
+
+test "there's no gain to set if it's set already, or is under -60 dB" {
+  expect gain_to_set(festival(100, 102)) is none
+  expect gain_to_set(festival(88, 39.4)) == -60
+  expect gain_to_set(festival(88, 39.3)) is none
+}
