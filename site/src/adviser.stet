@@ -17,11 +17,11 @@ pub live proposal = if @offer?.made_for == desk.plan { @offer?.proposal } else {
 pub live preview = @proposal?.tried_on(desk.plan)
 pub live coverage = @preview.map(plan => Coverage.of(plan))
 
-pub action propose(may_change_hole: Bool) {
+pub action propose(may_change_hole: Bool, known: Proposal? = none) {
   restart if running
 
   made_for = copy desk.plan
-  var search = Search(made_for, may_change_hole)
+  var search = Search(made_for, may_change_hole, known: known)
   while not search.is_done() {
     for _ in 0..cabinets_per_frame / made_for.rig.chain.cabinets.size { search.advance() }
     @progress = search.progress()

@@ -1,9 +1,8 @@
 // How much gain a hang can take, and what to suggest when no proposal gives the wanted level.
 import ./coverage { Coverage }
 import ./plan { Plan }
-import ./rig { Gain, Rig, Tenths }
-
-pub const least_gain: Tenths = -60
+import ./proposal { Proposal, is_improvement }
+import ./rig { Gain, Loudness, Rig, Tenths }
 
 // The most that keeps the fence limit, the highest gain and any wanted level, given the plan's own
 // coverage. It may be less than the least that can be set.
@@ -28,8 +27,46 @@ spec fn is_greatest(gain: Gain, plan: Plan) -> Bool {
 }
 
 spec fn is_within(gain: Gain, plan: Plan) -> Bool {
-  coverage = Coverage.of(Plan { ..plan, rig: Rig { ..plan.rig, gain } })
+  coverage = coverage_at(gain, plan)
   gain <= plan.highest_gain
     and coverage.fence <= plan.fence_limit
     and if plan.wanted_level is some(wanted) { coverage.average <= wanted }
+}
+
+spec fn coverage_at(gain: Gain, plan: Plan) -> Coverage {
+  Coverage.of(Plan { ..plan, rig: Rig { ..plan.rig, gain } })
+}
+
+// The lower wanted level at which a proposal would be taken, if the plan's own angles can't give
+// that much.
+pub fn level_to_want(plan: Plan, proposal: Proposal) -> Loudness? {
+  claim every level: Loudness {
+    (result == level) == (is_a_way_out(level, plan, proposal) and is_out_of_reach(level, plan))
+  }
+
+  wanted = try plan.wanted_level
+  level = try Loudness.of(Coverage.of(try proposal.tried_on(plan)).average)
+  if level >= wanted or proposal.verdict(Plan { ..plan, wanted_level: level }) != :better {
+    return none
+  }
+
+  mine = Coverage.of(plan)
+  gain = Gain.of(most_gain(Plan { ..plan, wanted_level: none }, mine)) else return level
+  prove coverage_at(gain, plan).fence <= plan.fence_limit
+  if mine.average + gain - plan.rig.gain < level { level } else { none }
+}
+
+spec fn is_a_way_out(level: Loudness, plan: Plan, proposal: Proposal) -> Bool {
+  lowered = Plan { ..plan, wanted_level: level }
+  plan.wanted_level is some(wanted)
+    and level < wanted
+    and proposal.tried_on(lowered) is some(tried)
+    and is_improvement(tried, lowered)
+}
+
+spec fn is_out_of_reach(level: Loudness, plan: Plan) -> Bool {
+  every gain: Gain {
+    coverage = coverage_at(gain, plan)
+    gain > plan.highest_gain or coverage.fence > plan.fence_limit or coverage.average < level
+  }
 }

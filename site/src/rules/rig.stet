@@ -13,6 +13,8 @@ pub type HookHeight = Tenths where 2 <= it <= 40, "Enter a height from 2 to 40 m
 pub type HoleSpacing = Tenths where 1 <= it <= 10, "Enter a spacing from 1 to 10 cm."
 pub type Hole = Int where 1 <= it <= 60, "Enter a whole number from 1 to 60."
 
+pub const least_gain: Gain = -60
+
 // One kind of cabinet. Its sound has fallen by 6 dB at the edges of its vertical `spread`, and
 // `level` is how loud it plays at one meter, straight ahead.
 pub data Model is Json {

@@ -3,11 +3,11 @@
 import random
 import ./chain { degrees }
 import ./coverage { Coverage }
-import ./gain { least_gain, most_gain }
+import ./gain { most_gain }
 import ./hang { Hang }
 import ./plan { Plan }
 import ./proposal { Limits, Proposal }
-import ./rig { Tenths }
+import ./rig { Tenths, least_gain }
 
 // The search takes longer if it has more than the angles and the hole to choose.
 fn trial_count(plan: Plan) -> Int {
@@ -18,7 +18,10 @@ fn trial_count(plan: Plan) -> Int {
 const fresh_trials = 200
 
 // The last ones all start from the best so far, which the search may have wandered away from.
-const polishing_trials = 200
+fn polishing_trials(plan: Plan) -> Int { trial_count(plan) * 2 / 15 }
+
+// How far a trial may move the hook, in tenths of a meter.
+const height_steps = [1, 2, 5, 10]
 
 // At first, a step that's this many decibels worse is still often taken.
 const first_temperature = 0.15
@@ -99,9 +102,12 @@ pub type Search {
   trials: Int = 0,
 }
 
-pub fn Search.new(plan: Plan, may_change_hole: Bool) -> Search {
+// The search starts from `known`, or else from the plan's own angles. It ends with nothing worse,
+// so if `known` would be taken at the wanted level, so will the search's proposal.
+pub fn Search.new(plan: Plan, may_change_hole: Bool, known: Proposal? = none) -> Search {
   limits = Limits.of(plan)
-  start = Trial(with_hook_at(plan, plan.rig.hook_height), limits)
+  first = known?.tried_on(plan) else with_hook_at(plan, plan.rig.hook_height)
+  start = Trial(first, limits)
   Search { may_change_hole, limits, dice: random.new(1), current: start, best: start }
 }
 
@@ -111,7 +117,7 @@ pub fn Search.proposal(self) -> Proposal { Proposal.of(@best.plan) }
 
 pub fn Search.advance(edit self) {
   if @is_done() { return }
-  if @trials >= trial_count(@best.plan) - polishing_trials { @current = @best }
+  if @trials >= trial_count(@best.plan) - polishing_trials(@best.plan) { @current = @best }
   trial = Trial(if @trials < fresh_trials { @fresh_curve() } else { @nudged() }, @limits)
   temperature = first_temperature * (1.0 - @progress()).powi(2)
   @trials += 1
@@ -162,7 +168,8 @@ fn Search.nudged(edit self) -> Plan {
   }
 
   if plan.hook_range.ends() is none or @dice.below(2) == 0 { return plan }
-  with_hook_at(plan, plan.rig.hook_height + Tenths.units(@either_way() * (1 + @dice.below(10))))
+  step = Tenths.units(@either_way() * height_steps[@dice.below(height_steps.size)])
+  with_hook_at(plan, plan.rig.hook_height + step)
 }
 
 fn Search.either_way(edit self) -> Int { 2 * @dice.below(2) - 1 }

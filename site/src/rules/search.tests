@@ -1,4 +1,5 @@
 import ./examples { Example }
+import ./gain { level_to_want }
 import ./plan { HookRange }
 import ./rig { Gain, Loudness }
 import ./samples { AnyPlan, low_rig, pinning, plain_plan }
@@ -65,6 +66,43 @@ test "a short chain is offered a wanted level if any pinning, height and gain wo
   plan = Plan { ..plain_plan([20, 20], hole: 7), fence_limit, wanted_level: wanted, hook_range }
   expect (searched(plan).verdict(plan) == :better)
     == every_setup(plan).any(it => at_level(it, plan, wanted)?.verdict(plan) == :better)
+}
+
+test "a short chain is told the highest level that any pinning, height and gain would give" {
+  set_time_limit(120s)
+  hook_range = HookRange { lowest: 3.8, highest: 4.1 }
+  plan = Plan {
+    ..plain_plan([20, 20], hole: 7),
+    fence_limit: each(70, 85, 100),
+    wanted_level: 120,
+    hook_range,
+  }
+
+  levels = every_setup(plan).filter_map(setup => {
+    gain = try Gain.of(min(plan.fence_limit - Coverage.of(tried(setup, plan)).fence, 0))
+    level_to_want(plan, Proposal { ..setup, gain })
+  })
+
+  // At the lowest limit, no more even hang is louder than these steep angles can be.
+  expect levels.is_empty() == (plan.fence_limit < 80)
+  expect level_to_want(plan, searched(plan)) == levels.max()
+}
+
+// The first search is cut short, and the retry holds an offer after each of its trials.
+test "whatever the plan, a retry at the level that's suggested never loses its offer" (
+  plan: Plan,
+  may_change_hole: Bool,
+) {
+  set_time_limit(120s)
+  greedy = Plan { ..plan, wanted_level: 150 }
+  var first = Search(greedy, may_change_hole)
+  for _ in 0..10 { first.advance() }
+  lowered = Plan { ..plan, wanted_level: level_to_want(greedy, first.proposal()) else return }
+  var retry = Search(lowered, may_change_hole, known: first.proposal())
+  for _ in 0..10 {
+    retry.advance()
+    expect retry.proposal().verdict(lowered) == :better
+  }
 }
 
 // All that the search may try on a chain of three, at the plan's own gain.

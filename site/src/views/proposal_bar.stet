@@ -4,13 +4,19 @@ import ./clearance
 import ../adviser
 import ../desk
 import ../rules/coverage { Coverage }
-import ../rules/gain { gain_to_set }
+import ../rules/gain { gain_to_set, level_to_want }
 import ../rules/plan { Plan, headroom }
 import ../rules/proposal { Proposal, max_loss }
-import ../rules/rig { Gain }
+import ../rules/rig { Gain, Loudness }
 import ../words
 
 var may_change_hole = true
+
+// Undo can bring an earlier search's outcome back, and a retry would then start from its hole.
+fn allow_hole(is_allowed: Bool) {
+  @may_change_hole = is_allowed
+  adviser.dismiss()
+}
 
 pub view ProposalBar() {
   <section
@@ -32,7 +38,8 @@ pub view ProposalBar() {
     } else {
       <p>"Look for a more even curve that keeps the fence limit."</p>
       <label class="hint">
-        <input type="checkbox" checked={edit @may_change_hole}/>"May change the hole"
+        <input type="checkbox" checked={@may_change_hole} on.change={allow_hole(checked)}/>
+        "May change the hole"
       </label>
       <button class="primary" on.click={adviser.propose(@may_change_hole)}>
         <Icon name={icons.sparkles}/>
@@ -59,7 +66,7 @@ view Outcome(proposal: Proposal, coverage: Coverage) {
         <small>"This one leaves {coverage.fence} dB at the fence, so your angles stay."</small>
         <SearchLimits/>
       </p>
-      <WaysOut/>
+      <WaysOut proposal={proposal}/>
     }
     :off_level => {
       <p>
@@ -67,7 +74,7 @@ view Outcome(proposal: Proposal, coverage: Coverage) {
         <small>"This one averages {coverage.average} dB, so your angles stay."</small>
         <SearchLimits/>
       </p>
-      <WaysOut/>
+      <WaysOut proposal={proposal}/>
     }
     else => {
       <p>
@@ -75,7 +82,7 @@ view Outcome(proposal: Proposal, coverage: Coverage) {
         <small>"The search ended at ±{coverage.unevenness} dB, so your angles stay."</small>
         <SearchLimits/>
       </p>
-      <WaysOut/>
+      <WaysOut proposal={proposal}/>
     }
   }
 }
@@ -114,11 +121,21 @@ view SearchLimits() {
   </small>
 }
 
-view WaysOut() {
+view WaysOut(proposal: Proposal) {
+  fn retry_at(level: Loudness) {
+    desk.set_wanted_level(level)
+    adviser.propose(@may_change_hole, known: proposal)
+  }
+
   if desk.plan.wanted_level is none {
     <TurnDown/>
-  } else if gain_to_set(desk.plan) is some(gain) {
-    <button on.click={desk.set_gain(gain)}>"Set the gain to {gain} dB"</button>
+  } else {
+    if gain_to_set(desk.plan) is some(gain) {
+      <button on.click={desk.set_gain(gain)}>"Set the gain to {gain} dB"</button>
+    }
+    if level_to_want(desk.plan, proposal) is some(level) {
+      <button on.click={retry_at(level)}>"Want {level} dB and retry"</button>
+    }
   }
 }
 

@@ -8,7 +8,7 @@ import ../rules/coverage { Coverage }
 import ../rules/examples { Example }
 import ../rules/field { Mark }
 import ../rules/plan { HookRange, Plan }
-import ../rules/rig { Gain, HookHeight, Loudness }
+import ../rules/rig { Gain, HookHeight, Loudness, Tenths }
 import ../rules/samples { low_rig, plain_plan, small_rig }
 
 with test_tabs
@@ -372,3 +372,49 @@ fn one_pin_wanting(level: Loudness) -> Plan {
 }
 
 fn buttons(tab: BrowserTab) -> List<Text> { tab.texts(css(".bar button")) }
+
+// Returns the level that the "Want" button names.
+fn suggested(tab: BrowserTab) -> Loudness {
+  label = buttons(tab).first_where(it => it.starts_with("Want ")) else panic("there's no button")
+  Tenths.read(label.words().list()[1]) else panic("it names no level")
+}
+
+test "if the wanted level is out of reach, a retry at the most that was met ends in an offer" {
+  set_time_limit(2m)
+  before = Plan { ..Example.festival.plan(), fence_limit: 82, wanted_level: 102 }
+  tab = open_plan(before)
+  search(tab)
+  level = suggested(tab)
+  expect buttons(tab) == ["Set the gain to -7.7 dB", "Want {level} dB and retry", "Keep mine"]
+  expect level >= 97.5 and saved(tab) == before
+  tab.click("Set the gain to -7.7 dB")
+  expect figures(tab)[1..3] == ["91.7 dB", "82.0 dB"]
+  tab.click("Undo")
+
+  search(tab, button: "Want {level} dB and retry")
+  expect saved(tab) == Plan { ..before, wanted_level: level }
+  tab.click("Use these angles")
+  expect figures(tab)[1] == "{level} dB" and Coverage.of(saved(tab)).fence <= 82
+}
+
+test "the highest gain can put a wanted level out of reach, until it's raised" {
+  set_time_limit(2m)
+  tab = open_plan(Plan { ..Example.square.plan(), fence_limit: 95, wanted_level: 102 })
+  search(tab)
+  expect said(tab)[0] == "No curve was found that keeps every limit."
+  expect buttons(tab) == ["Want {suggested(tab)} dB and retry", "Keep mine"]
+  tab.click("Field")
+  enter(tab, "Highest gain (dB)", "6")
+  search(tab)
+  tab.click("Use these angles")
+  expect figures(tab)[1] == "102.0 dB" and Coverage.of(saved(tab)).unevenness <= 0.65
+}
+
+test "an outcome that changed the hole doesn't come back once the hole may not change" {
+  tab = open_sample()
+  search(tab)
+  tab.click("Add a cabinet")
+  tab.click("May change the hole")
+  tab.click("Undo")
+  expect buttons(tab) == ["Propose angles"]
+}
