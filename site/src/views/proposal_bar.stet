@@ -60,31 +60,30 @@ view Outcome(proposal: Proposal, coverage: Coverage) {
       </p>
       <button class="primary" on.click={adviser.accept()}>"Use these angles"</button>
     }
-    :too_loud => {
-      <p>
-        <b>"No curve was found that keeps every limit."</b>
-        <small>"This one leaves {coverage.fence} dB at the fence, so your angles stay."</small>
-        <SearchLimits/>
-      </p>
-      <WaysOut proposal={proposal}/>
-    }
-    :off_level => {
-      <p>
-        <b>"No curve was found that keeps every limit."</b>
-        <small>"This one averages {coverage.average} dB, so your angles stay."</small>
-        <SearchLimits/>
-      </p>
-      <WaysOut proposal={proposal}/>
-    }
-    else => {
-      <p>
-        <b>"Nothing more even was found within the limits."</b>
-        <small>"The search ended at ±{coverage.unevenness} dB, so your angles stay."</small>
-        <SearchLimits/>
-      </p>
-      <WaysOut proposal={proposal}/>
-    }
+    :too_loud => <NoOffer proposal={proposal}>
+      "This one leaves {coverage.fence} dB at the fence"
+    </NoOffer>
+    :too_quiet | :off_level => <NoOffer proposal={proposal}>
+      "This one averages {coverage.average} dB"
+    </NoOffer>
+    :too_low => <NoOffer proposal={proposal}>"This one hangs too low"</NoOffer>
+    else => <NoOffer proposal={proposal} headline="Nothing more even was found within the limits.">
+      "The search ended at ±{coverage.unevenness} dB"
+    </NoOffer>
   }
+}
+
+view NoOffer(
+  proposal: Proposal,
+  headline: Str = "No curve was found that keeps every limit.",
+  children: view(),
+) {
+  <p>
+    <b>{headline}</b>
+    <small>children() ", so your angles stay."</small>
+    <SearchLimits/>
+  </p>
+  <WaysOut proposal={proposal}/>
 }
 
 // What else changes if the offer is used, which would make this the plan.

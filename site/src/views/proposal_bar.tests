@@ -268,6 +268,7 @@ test "nothing is offered in a range that's too low for any curve, and the range 
   plan = Plan { ..plain_plan([1, 2, 5], hole: 6), hook_range: HookRange { lowest: 2, highest: 3 } }
   tab = open_plan(plan)
   search(tab)
+  expect said(tab)[1] == "This one hangs too low, so your angles stay."
   expect said(tab)[2]
     == "The limits are 100.0 dB at the fence, an average at most 3.0 dB below yours, "
       + "a hook height from 2.0 to 3.0 m, and a chain that's at least 2.5 m up or no lower than yours."
@@ -386,6 +387,7 @@ test "if the wanted level is out of reach, a retry at the most that was met ends
   search(tab)
   level = suggested(tab)
   expect buttons(tab) == ["Set the gain to -7.7 dB", "Want {level} dB and retry", "Keep mine"]
+  expect said(tab)[1] == "This one averages {level} dB, so your angles stay."
   expect level >= 97.5 and saved(tab) == before
   tab.click("Set the gain to -7.7 dB")
   expect figures(tab)[1..3] == ["91.7 dB", "82.0 dB"]
