@@ -2,6 +2,7 @@ import ./examples { Example }
 import ./field { Height, Mark }
 import ./hang { Hang }
 import ./plan { HookRange }
+import ./rig { Loudness }
 import ./samples { low_rig, mixed_plan, pinning, plain_plan, small_rig }
 import ./slow_estimate
 
@@ -197,6 +198,42 @@ test "the lowest corner and the fence are judged at the proposed height" {
   plan.fence_limit = Coverage.of(curled.tried_on(plan) else panic("it doesn't fit")).fence
   expect put_to_rule(curled, plan) == :better
   expect put_to_rule(Proposal { ..curled, hook_height: 8 }, plan) == :too_loud
+}
+
+// The level and the limit are set at and next to the proposal's own, at its gain and its height.
+test "what's adopted gives just the wanted level, by the slow estimate" (
+  pins: [Pick; 4],
+  hook_height: HookHeight,
+  gain: Gain,
+) {
+  set_time_limit(120s)
+  var before = Plan {
+    ..mixed_plan(),
+    highest_gain: 12,
+    hook_range: HookRange { lowest: 2, highest: 40 },
+  }
+
+  before.rig.frame.hole = 7
+  proposal = Proposal {
+    hinges: pins.map(i => before.rig.chain.pins[i]),
+    hole: 5,
+    hook_height,
+    gain,
+  }
+
+  tried = proposal.tried_on(before) else panic("the proposal doesn't fit")
+  (average, fence) = (shown_average(tried), slow_estimate.fence_level(tried))
+  gained = slow_estimate.unevenness(before) - slow_estimate.unevenness(tried)
+  limit = Tenths.units((fence * 10.0).ceil().to_int_clamped())
+  offsets: [(Tenths, Tenths); 4] = [(0, 0), (0.1, 0), (-0.1, 0), (0, -0.1)]
+  for (level_off, limit_off) in offsets {
+    before.wanted_level = Loudness.of(average + level_off) else continue
+    before.fence_limit = Loudness.of(limit + limit_off) else continue
+    is_within = level_off == 0 and limit_off == 0 and Hang.of(tried.rig).lowest() >= 2.5
+    is_taken = put_to_rule(proposal, before) == :better
+    if is_taken { expect is_within and gained > 0.0 }
+    if is_within and gained > 0.01 { expect is_taken }
+  }
 }
 
 type Pick = Int where 0 <= it <= 5
