@@ -36,16 +36,18 @@ written in Stet, whose pages are experimental. It has been tried only in Chromiu
 ## Using it
 
 1. **Draw the slope** across the crowd, or drag the barrier, the back and the fence. The Field tab
-   has the same points as numbers, and the fence limit.
-2. **Enter your hardware** under Cabinets and Rigging: sizes, spread, pin angles and the frame.
+   has the same points as numbers, the fence limit, the wanted level and the highest gain.
+2. **Enter your hardware** under Cabinets and Rigging: sizes, spread, pin angles, the frame, and
+   the heights that the hook may have.
 3. **Bend the chain.** Drag a cabinet sideways to change the pin above it, the tail to curl the
    whole chain, or the hook to change its hole. The left and right arrows do the same, and Escape
    drops a drag. The chain swings to its new balance, and the levels follow. To read the level at
    one distance, point at the chart, or give it the focus and use the arrows.
-4. **Propose angles.** The proposal is drawn in blue over yours, to use or to leave. If none is
-   found, the page names the limits that it searched within.
-5. **Print the pinning sheet.** It has the pins, the hole, the hook's height and the gain. Its
-   heights are from the ground below the hook, which is taken to be level with the barrier.
+4. **Propose angles.** The proposal is drawn in blue over yours, to use or to leave. One at another
+   height is drawn there in the field, and on your own hook in the close-up. If none is found, the
+   page names the limits that it searched within.
+5. **Print the pinning sheet.** It has the pins, the hole, the hook's height, the gain and any wanted
+   level. Its heights are from the ground below the hook, which is taken to be level with the barrier.
 
 Changes can be undone until the page is reloaded, or another tab changes the plan. The plan is kept
 in the browser, even through a crash, and Plans saves it to a file or opens another. The examples'
@@ -57,7 +59,8 @@ cabinets are made up.
 |-|-|-|
 | Every hinge uses one of the entered pin angles. | No code can make a chain with a hinge that's off its pins. A bent hinge goes to the nearest pin. Changing the pins leaves just those given, and moves only the hinges whose pin has gone, each to the nearest that's left. Adding or removing a cabinet leaves the rest alone. | Reading the angles that are typed, and drawing them. |
 | The sheet lists each cabinet once, from top to bottom. | Every plan gets one row for each cabinet, in order, with that cabinet's type, name and pin, and the aim and height at which it was worked out to hang. | That the page shows those rows, that a crew could set up the same rig from the sheet alone, and that Print puts them on paper, over a page break too. |
-| A proposal replaces the angles only if it's more even, keeps the fence limit, costs the crowd at most 3.0 dB on average, and leaves the chain at least 2.5 m up or no lower than it was. | Using a proposal changes the plan that's handed over for saving exactly when the proposal fits the rig and, by the estimate, keeps all four against the plan on the screen. So it never takes a chain that was 2.5 m up below that. Only the angles and the hook's hole change. Accepting puts the proposal on offer to that rule. | The estimate of the levels and of the lowest corner, the search, that the offer shows that proposal and its button accepts it, and that the browser keeps what it's handed. |
+| A proposal replaces the angles only if it's more even, keeps the fence limit, and leaves the chain at least 2.5 m up or no lower than it was. With a wanted level it gives just that, at no more than the highest gain. Without one it keeps the gain, and costs the crowd at most 3.0 dB on average. It leaves the hook within its range, or at its height if there's none. | Using a proposal changes the plan that's handed over for saving exactly when the proposal fits the rig and, by the estimate, keeps all of these at its own gain and height, against the plan on the screen. So it never takes a chain that was 2.5 m up below that, or turns the gain up past the highest. Only the angles, the hole, the hook's height and the gain change. Accepting puts the proposal on offer to that rule. | The estimate of the levels and of the lowest corner, the search, that the offer shows that proposal and its button accepts it, and that the browser keeps what it's handed. |
+| If nothing gives the wanted level, the page suggests a gain for your angles, and a lower level to retry at. | The gain is the greatest that keeps the fence limit, the highest gain and the wanted level. There's none just when that's yours already, or no gain keeps them. A level is named just when the hang that the search ended at would be taken at that lower level, and no gain within the fence limit and the highest gain gets your angles that loud. | The estimate, that the search ends at the highest such level that it met, that the retry ends in an offer, and that the buttons show and set those figures. |
 | Opening a file or an example never replaces a plan of yours unless you agree. | Without an answer, the plan on the screen is replaced only if it's an unchanged example. An answer opens only the plan that was asked about, and only if it's one of the two that agree. If it's to save first, the download is started before that. Cancelling makes no change to the plan or its history. | That the question is shown and names both plans, that each button and Escape give the right answer, that agreeing does open the plan, and what the file holds. |
 | Each cabinet counts as its own type. | It hangs at its type's height and depth, from the foot of the one above, turned down by the pin between them. Its sound is worked out from that place and its type's figures. | The weights and the tilt that they give, the trigonometry, and how a spread and a level become loudness. |
 
@@ -69,7 +72,7 @@ that rule is proved. The limits cover only direct use. A new function in desk.st
 claim, and nothing stops a module from handing a proposal or a plan on to a view that may edit.
 
 **Checked as the page runs.** A plan from a file or from the browser's storage is refused unless it
-keeps every limit, with each hinge on a pin. A typed number is checked against its limits.
+keeps every limit, with each hinge on a pin and the hook's range in order. A typed number is checked against its limits.
 
 **Where the proofs stop.**
 
@@ -107,10 +110,16 @@ assumptions, and nothing has been compared with measurements of real loudspeaker
 - If your angles are over the fence limit, a quieter but less even proposal is still refused. The
   page offers to turn the gain down instead. Changes by hand may break the limit, and the page and
   the sheet then say so.
+- Nor is a less even proposal taken to reach the wanted level, or to bring the hook into its range.
+  "Set the gain" may turn it up as well as down, and doesn't search again. It leaves the hook where
+  it is, and what your angles can give is judged there too.
+- The hook's range is measured from the drawing's zero, as Hook height is. If the barrier isn't at
+  zero, an offer also gives its height above the ground, which is the one on the sheet.
 - A change in the middle of a drag, by a key or a second finger, ends the drag and keeps it.
 - A proposal may move the hook to another hole, unless you untick that. The search tries curves that
   never straighten on the way down, and steers away from aiming over everyone's heads. It may miss
-  the best one, and where very few keep the limits, it may miss them all.
+  the best one, and where very few keep the limits, it may miss them all. With a wanted level or a
+  range it makes 4,000 trials in place of 1,500, which takes about 7 seconds for 24 cabinets.
 - A plan holds up to 24 cabinets of three types, 32 pins from 0 to 20°, and 24 points on the ground.
 - A comma in a number is a decimal point, so 7,5 is one pin. To type several, put spaces between.
 - Clicking a button enters what you were typing first, as Enter would.
