@@ -122,6 +122,9 @@ pub fn adopt(edit plan: Plan, proposal: Proposal) -> Verdict {
 }
 
 pub spec fn is_improvement(after: Plan, before: Plan) -> Bool {
+  // desk.use_proposal is proved much sooner without looking inside this.
+  opaque
+
   Coverage.of(after).unevenness < Coverage.of(before).unevenness
     and Coverage.of(after).fence <= before.fence_limit
     and (after.clearance() >= 2.5 or after.clearance() >= before.clearance())
