@@ -46,8 +46,9 @@ written in Stet, whose pages are experimental. It has been tried only in Chromiu
 4. **Propose angles.** The proposal is drawn in blue over yours, to use or to leave. One at another
    height is drawn there in the field, and on your own hook in the close-up. If none is found, the
    page names the limits that it searched within.
-5. **Print the pinning sheet.** It has the pins, the hole, the hook's height, the gain and any wanted
-   level. Its heights are from the ground below the hook, which is taken to be level with the barrier.
+5. **Print the pinning sheet.** It has the pins, the hole, the hook's height, the gain and any
+   wanted level. Its heights are from the ground below the hook, which is taken to be level with the
+   barrier.
 
 Changes can be undone until the page is reloaded, or another tab changes the plan. The plan is kept
 in the browser, even through a crash, and Plans saves it to a file or opens another. The examples'
@@ -72,7 +73,8 @@ that rule is proved. The limits cover only direct use. A new function in desk.st
 claim, and nothing stops a module from handing a proposal or a plan on to a view that may edit.
 
 **Checked as the page runs.** A plan from a file or from the browser's storage is refused unless it
-keeps every limit, with each hinge on a pin and the hook's range in order. A typed number is checked against its limits.
+keeps every limit, with each hinge on a pin and the hook's range in order. A typed number is
+checked against its limits.
 
 **Where the proofs stop.**
 
