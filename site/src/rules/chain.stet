@@ -119,6 +119,48 @@ spec fn is_top_of(short: Chain, long: Chain) -> Bool {
     and short.hinges == long.hinges[..short.hinges.size]
 }
 
+// The angle between a cabinet's two neighbors. It's none for the top and the bottom cabinet.
+pub fn Chain.bend_across(self, cabinet: Size) -> Degrees? {
+  if 0 < cabinet < @hinges.size { @hinges[cabinet - 1] + @hinges[cabinet] } else { none }
+}
+
+// Takes out one cabinet, unless it's the only one. Its neighbors are joined at the angle that was
+// between them, or at the nearest pin if there's none for that.
+pub fn Chain.take_out(edit self, cabinet: Size) {
+  require cabinet < @cabinets.size
+  spec was = old self
+  claim @pins == was.pins
+
+  // Just the chosen cabinet goes, and the others keep their types and their order.
+  claim if was.cabinets.size == 1 {
+    self == was
+  } else {
+    @cabinets == was.cabinets[..cabinet] + was.cabinets[cabinet + 1..]
+  }
+
+  // Two cabinets that are still joined keep their angle, whether they're above it or below.
+  claim every i, hinge in @hinges {
+    if i + 1 < cabinet { hinge == was.hinges[i] }
+  }
+
+  claim every i, hinge in @hinges {
+    if i >= cabinet { hinge == was.hinges[i + 1] }
+  }
+
+  // No pin would have kept the lower part of the curve nearer to where it was.
+  claim if 0 < cabinet < was.hinges.size {
+    sum = was.hinges[cabinet - 1].units + was.hinges[cabinet].units
+    every pin in @pins {
+      (@hinges[cabinet - 1].units - sum).abs() <= (pin.units - sum).abs()
+    }
+  }
+
+  if cabinet == @hinges.size { return @remove_cabinet() }
+  if @bend_across(cabinet) is some(sum) { @bend(cabinet - 1, sum) }
+  @hinges.remove(cabinet)
+  @cabinets.remove(cabinet)
+}
+
 pub fn Chain.set_kind(edit self, cabinet: Size, kind: Kind) { @cabinets[cabinet] = kind }
 
 // The pins may be in any order, with repeats. A hinge whose pin has gone moves to the nearest one.
