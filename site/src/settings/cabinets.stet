@@ -1,14 +1,17 @@
 // Which cabinets hang in the chain, and the sizes of each kind.
 import icons { Icon }
+import widgets/toasts
 import ./entry { Entry }
 import ../desk
 import ../rules/chain { Kind, max_cabinets }
 import ../rules/rig { Model }
+import ../words
 
 var shown = Kind.a
 
 pub view Cabinets() {
   <Count/>
+  <TakeOut/>
   <Order/>
   <h3>"Sizes and spread"</h3>
   <div class="segmented" role="group" aria-label="Type of cabinet to edit">
@@ -43,6 +46,50 @@ view Count() {
       <Icon name={icons.plus}/>
     </button>
   </div>
+}
+
+view TakeOut() {
+  var last_chosen = 1
+  live rig = desk.plan.rig
+  live count = @rig.chain.cabinets.size
+
+  // The chain may have got shorter since the number was chosen.
+  live number = min(@last_chosen, @count)
+
+  <div class="take-out">
+    <select
+      aria-label="Cabinet to take out"
+      disabled={@count == 1}
+      value={@number}
+      on.change={@last_chosen = value}
+    >
+      for i, kind in @rig.chain.cabinets key i {
+        <option value="{i + 1}">"{i + 1} · {kind.letter} · {@rig.model(kind).name}"</option>
+      }
+    </select>
+    <button
+      aria-label="Take out cabinet {@number}"
+      disabled={@count == 1}
+      on.click={take_out(@number - 1)}
+    >
+      "Take out"
+    </button>
+  </div>
+}
+
+fn take_out(cabinet: Size) {
+  bend = desk.plan.rig.chain.bend_across(cabinet)
+  desk.change(plan => plan.rig.chain.take_out(cabinet))
+
+  news = "Took out cabinet {cabinet + 1}."
+  sum = bend else return toasts.show(news)
+  hinge = desk.plan.rig.chain.hinges[cabinet - 1]
+  joined = "{news} The new hinge is at {words.pin(hinge)}"
+  if hinge == sum {
+    toasts.show("{joined}.")
+  } else {
+    toasts.show("{joined}, since there's no pin for {words.pin(sum)}.", kind: :warning)
+  }
 }
 
 view Order() {
