@@ -155,6 +155,7 @@ test "a control does the same in the middle of a drag as it does once that's ove
   part = each("slope", "Hinge above cabinet 4")
   (topic, control, keys) = each(
     ("Cabinets", "Add a cabinet", "enter"),
+    ("Cabinets", "Cabinet to take out", "down down tab enter"),
     ("Cabinets", "Tail", "right"),
     ("Cabinets", "Tail", "ctrl+z"),
     ("Cabinets", "Tail", "ctrl+shift+z"),
@@ -203,6 +204,7 @@ test "a click does the same with a field half typed as it does once that's enter
     ("Rigging", "Hook height (m)", "3", "Propose angles"),
     ("Field", "Back distance", "60", "Remove Point 1"),
     ("Cabinets", "Weight (kg)", "60", "Type B"),
+    ("Cabinets", "Weight (kg)", "60", "Take out cabinet 1"),
     ("Cabinets", "Name of this hang", "Friday", "Plans"),
   )
 

@@ -1,4 +1,4 @@
-import test_tabs { BrowserTab, becomes_true, css, wait }
+import test_tabs { BrowserTab, becomes_true, css, open_tab, wait }
 import ../pages { fact, figures, open_plan, pinned, saved }
 import ../rules/chain { Chain }
 import ../rules/examples { Example }
@@ -126,4 +126,32 @@ test "if no pin has the two angles' sum, the page says so and changes nothing bu
   expect pinned(tab) == hinges
   plan.rig.chain.take_out(number - 1)
   expect saved(tab) == plan
+}
+
+test "the number that's shown is the one that goes, as another tab changes the chain" {
+  tab = open_plan(curve_k())
+  tab.type("Cabinet to take out", "12")
+  other = open_tab("/")
+  for _ in 0..3 { other.click("Remove the bottom cabinet") }
+  expect tab.value("Cabinet to take out") == "9" and tab.is_visible("Take out cabinet 9")
+  other.click("Undo")
+  expect tab.value("Cabinet to take out") == "10"
+  tab.click("Take out cabinet 10")
+  expect types(other) == "aaaaaaaaa" and pinned(other) == "0° 0° 0° 0° 0° 2° 3° 3°"
+}
+
+test "a finger takes one of 24 cabinets out on a phone, where a long name still fits" {
+  var plan = Example.festival.plan()
+  for _ in 0..12 { plan.rig.chain.add_cabinet() }
+  plan.rig.models[1].name = "Down fill ".repeat(20)
+  tab = open_plan(plan)
+  tab.resize(320, 740)
+  tab.type("Cabinet to take out", "22")
+  (choice, button) =
+    (tab.bounding_box("Cabinet to take out"), tab.bounding_box("Take out cabinet 22"))
+  expect choice.x + choice.width < button.x and button.x + button.width < 320.0
+  expect not tab.overflows_horizontally(css(".settings"))
+  tab.tap("Take out cabinet 22")
+  expect tab.is_visible("23 cabinets")
+  expect tab.is_visible("Took out cabinet 22. The new hinge is at 5°, since there's no pin for 6°.")
 }
