@@ -56,10 +56,14 @@ become 10°.
    whole chain, or the hook to change its hole. The left and right arrows do the same, and Escape
    drops a drag. The chain swings to its new balance, and the levels follow. To read the level at
    one distance, point at the chart, or give it the focus and use the arrows.
-4. **Propose angles.** The proposal is drawn in blue over yours, to use or to leave. One at another
+4. **Take out a cabinet.** Under Cabinets, choose its number in the list below the count, and press
+   Take out. By keyboard, Tab to the list, choose with the arrows, and press Tab and then Enter.
+   Those below it move up, and the page says which went and what any new hinge is at. The minus
+   button takes off the bottom one, and Undo brings either back.
+5. **Propose angles.** The proposal is drawn in blue over yours, to use or to leave. One at another
    height is drawn there in the field, and on your own hook in the close-up. If none is found, the
    page names the limits that it searched within.
-5. **Print the pinning sheet.** It has the pins, the hole, the hook's height, the gain and any
+6. **Print the pinning sheet.** It has the pins, the hole, the hook's height, the gain and any
    wanted level. Its heights are from the ground below the hook, which is taken to be level with the
    barrier.
 
@@ -71,7 +75,8 @@ cabinets are made up.
 
 | Rule | Proved | Only tested |
 |-|-|-|
-| Every hinge uses one of the entered pin angles. | No code can make a chain with a hinge that's off its pins. A bent hinge goes to the nearest pin. Changing the pins leaves just those given, and moves only the hinges whose pin has gone, each to the nearest that's left. Adding or removing a cabinet leaves the rest alone. | Reading the angles that are typed, and drawing them. |
+| Every hinge uses one of the entered pin angles. | No code can make a chain with a hinge that's off its pins. A bent hinge goes to the nearest pin. Changing the pins leaves just those given, and moves only the hinges whose pin has gone, each to the nearest that's left. Adding or removing the bottom cabinet leaves the rest alone. | Reading the angles that are typed, and drawing them. |
+| Taking out a cabinet takes just that one, and keeps the rest of the curve as far as the pins allow. | The chosen cabinet goes, unless it's the only one, and the others keep their types and their order. Two that are still joined keep their angle. No pin is nearer than the new hinge to the sum of the two that it replaces, so it's that sum whenever there's a pin for it. The pins stay as they are. | That a tie goes to the smaller pin, that the button takes out the number that's shown and leaves the rest of the plan alone, what the page says of it, and Undo. |
 | The sheet lists each cabinet once, from top to bottom. | Every plan gets one row for each cabinet, in order, with that cabinet's type, name and pin, and the aim and height at which it was worked out to hang. | That the page shows those rows, that a crew could set up the same rig from the sheet alone, and that Print puts them on paper, over a page break too. |
 | A proposal replaces the angles only if it's more even, keeps the fence limit, and leaves the chain at least 2.5 m up or no lower than it was. With a wanted level it gives just that, at no more than the highest gain. Without one it keeps the gain, and costs the crowd at most 3.0 dB on average. It leaves the hook within its range, or at its height if there's none. | Using a proposal changes the plan that's handed over for saving exactly when the proposal fits the rig and, by the estimate, keeps all of these at its own gain and height, against the plan on the screen. So it never takes a chain that was 2.5 m up below that, or turns the gain up past the highest. Only the angles, the hole, the hook's height and the gain change. Accepting puts the proposal on offer to that rule. | The estimate of the levels and of the lowest corner, the search, that the offer shows that proposal and its button accepts it, and that the browser keeps what it's handed. |
 | If nothing gives the wanted level, the page suggests a gain for your angles, and a lower level to retry at. | The gain is the greatest that keeps the fence limit, the highest gain and the wanted level. There's none just when that's yours already, or no gain keeps them. A level is named just when the hang that the search ended at would be taken at that lower level, and no gain within the fence limit and the highest gain gets your angles that loud. | The estimate, that the search ends at the highest such level that it met, that the retry ends in an offer, and that the buttons show and set those figures. |
@@ -151,4 +156,6 @@ MultiSelect. These parts were left out:
 - **zoomable,** since dragging the drawings already edits them, and they fit themselves to the plan.
 - **panes,** since the drawings keep their proportions, and the columns stack on a small screen.
 - **sortable,** since cabinets of one type are alike, so choosing each one's type sets their order.
+- **menus, for the cabinet to take out,** since typing 1 there finds cabinet 10, and Enter would take
+  that out at once. A plain list with its own button shows the choice first.
 - **uploads,** since a plan is one small file, which is opened from a menu and sent nowhere.
