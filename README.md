@@ -73,15 +73,72 @@ cabinets are made up.
 
 ## The rules
 
-| Rule | Proved | Only tested |
-|-|-|-|
-| Every hinge uses one of the entered pin angles. | No code can make a chain with a hinge that's off its pins. A bent hinge goes to the nearest pin. Changing the pins leaves just those given, and moves only the hinges whose pin has gone, each to the nearest that's left. Adding or removing the bottom cabinet leaves the rest alone. | Reading the angles that are typed, and drawing them. |
-| Taking out a cabinet takes just that one, and keeps the rest of the curve as far as the pins allow. | The chosen cabinet goes, unless it's the only one, and the others keep their types and their order. Two that are still joined keep their angle. No pin is nearer than the new hinge to the sum of the two that it replaces, so it's that sum whenever there's a pin for it. The pins stay as they are. | That a tie goes to the smaller pin, that the button takes out the number that's shown and leaves the rest of the plan alone, what the page says of it, and Undo. |
-| The sheet lists each cabinet once, from top to bottom. | Every plan gets one row for each cabinet, in order, with that cabinet's type, name and pin, and the aim and height at which it was worked out to hang. | That the page shows those rows, that a crew could set up the same rig from the sheet alone, and that Print puts them on paper, over a page break too. |
-| A proposal replaces the angles only if it's more even, keeps the fence limit, and leaves the chain at least 2.5 m up or no lower than it was. With a wanted level it gives just that, at no more than the highest gain. Without one it keeps the gain, and costs the crowd at most 3.0 dB on average. It leaves the hook within its range, or at its height if there's none. | Using a proposal changes the plan that's handed over for saving exactly when the proposal fits the rig and, by the estimate, keeps all of these at its own gain and height, against the plan on the screen. So it never takes a chain that was 2.5 m up below that, or turns the gain up past the highest. Only the angles, the hole, the hook's height and the gain change. Accepting puts the proposal on offer to that rule. | The estimate of the levels and of the lowest corner, the search, that the offer shows that proposal and its button accepts it, and that the browser keeps what it's handed. |
-| If nothing gives the wanted level, the page suggests a gain for your angles, and a lower level to retry at. | The gain is the greatest that keeps the fence limit, the highest gain and the wanted level. There's none just when that's yours already, or no gain keeps them. A level is named just when the hang that the search ended at would be taken at that lower level, and no gain within the fence limit and the highest gain gets your angles that loud. | The estimate, that the search ends at the highest such level that it met, that the retry ends in an offer, and that the buttons show and set those figures. |
-| Opening a file or an example never replaces a plan of yours unless you agree. | Without an answer, the plan on the screen is replaced only if it's an unchanged example. An answer opens only the plan that was asked about, and only if it's one of the two that agree. If it's to save first, the download is started before that. Cancelling makes no change to the plan or its history. | That the question is shown and names both plans, that each button and Escape give the right answer, that agreeing does open the plan, and what the file holds. |
-| Each cabinet counts as its own type. | It hangs at its type's height and depth, from the foot of the one above, turned down by the pin between them. Its sound is worked out from that place and its type's figures. | The weights and the tilt that they give, the trigonometry, and how a spread and a level become loudness. |
+Two things are only tested for every rule below:
+
+- **The estimate:** the tilt, the levels and the height of the lowest corner. The proofs take those
+  figures as given, so a wrong one would leave them true.
+- **The screen:** that the page shows what was worked out, that each control does what it says, and
+  that the browser keeps the plan.
+
+**Every hinge uses one of the entered pin angles.**
+
+- *Proved:* No code can make a chain with a hinge that's off its pins. A bent hinge goes to the
+  nearest pin. Changing the pins leaves just those given, and moves only the hinges whose pin has
+  gone, each to the nearest that's left. Adding or removing the bottom cabinet leaves the rest alone.
+- *Only tested:* Reading the angles that are typed.
+
+**Taking out a cabinet takes just that one, and joins its neighbors.**
+
+- *Proved:* The chosen cabinet goes, unless it's the only one. The others keep their types and their
+  order, and two that are still joined keep their angle. The new hinge is at the sum of the two that
+  it replaces, or at the nearest pin if there's none for that. The pins stay as they are.
+- *Only tested:* That a tie goes to the smaller pin, that the rest of the plan stays, and Undo.
+
+**The sheet lists each cabinet once, from top to bottom.**
+
+- *Proved:* Every plan gets one row for each cabinet, in order, with that cabinet's type, name and
+  pin, and its estimated aim and height.
+- *Only tested:* The rest of the sheet, such as the hole, the hook's height and the load, and that
+  Print puts every row on paper.
+
+**A proposal is used only if it's more even and keeps every limit.**
+
+- *Proved:* Using the proposal on offer changes the plan exactly when it fits your pins, hinges and
+  holes, and all of the following hold. It's judged at its own gain and height, against the plan on
+  the screen. Only the angles, the hole, the hook's height and the gain can change.
+  - It's more even, and keeps the fence limit.
+  - It leaves the chain at least 2.5 m up, or no lower than it was.
+  - With a wanted level, it gives just that, at no more than the highest gain. Without one, it keeps
+    the gain, and costs the crowd at most 3.0 dB on average.
+  - It leaves the hook within its range, or at its height if there's no range.
+- *Only tested:* That the search finds good proposals, and that the hole stays when "May change the
+  hole" is unticked.
+
+**If the search finds nothing for a wanted level, the page suggests a gain or a lower level.**
+
+- *Proved:* The gain is the greatest at which your angles don't go over the fence limit, the
+  highest gain or the wanted level. It's left out only if it's yours already, or there's none.
+- *Proved:* A lower level is suggested exactly when the hang that the search ended at would be
+  accepted at that level, and your own angles can't get that loud within the fence limit and the
+  highest gain.
+- *Only tested:* That it's the highest such level that the search met, and that the retry ends in an
+  offer.
+
+**Opening a file or an example never replaces a plan of yours unless you agree.**
+
+- *Proved:* Only an unchanged example is replaced without an answer. Otherwise it takes one of the
+  two answers that agree, and only the plan that's waiting for that answer is opened. If you choose
+  to save first, the page's saving step runs first. Cancelling saves nothing over your plan.
+- *Only tested:* That the saving step really downloads a file with your plan in it, that agreeing
+  opens the plan that you chose, and that cancelling leaves Undo and Redo as they were.
+
+**Each cabinet counts as its own type.**
+
+- *Proved:* Each has its type's height and depth. Each below the top one hangs from the foot of the
+  one above, turned down by the pin between them. The sound estimate is given every cabinet once,
+  with its place and its type's figures.
+- *Only tested:* Where the top cabinet hangs below the hook, and what the estimate makes of each
+  type's weight, spread and level.
 
 **Checked by the compiler.** `accept` in adviser.stet can save only through `desk.use_proposal`,
 where the proposal rule is proved. The limits in package.stet keep the modules that can see a
@@ -98,9 +155,8 @@ checked against its limits.
 
 - They're about calls that return. Listing the sheet's rows always does. So does judging a proposal,
   unless a level isn't a finite number, and that it always is one is only tested.
-- The proposal rule and its claims use the same estimate, so a wrong level would leave them true.
 - The claims in adviser.stet, desk.stet and opener.stet assume that vars and live values behave as
-  Stet's experimental model of a page says. No claim says what a view draws.
+  Stet's experimental model of a page says.
 - A page can't tell whether a download was kept. If you cancel the browser's own Save dialog, the
   other plan has still been opened, and Undo brings yours back until the page is reloaded.
 
