@@ -10,15 +10,6 @@ written in Stet, whose pages are experimental. It has been tried only in Chromiu
     stet prove             # proves the claims
     stet release           # writes the site to site/dist
 
-## A question for the owner
-
-**What if a cabinet is taken out, and its two angles add up to one that has no pin?** On the Festival
-example, 3° and 3° make 6°, and the pins go from 5° to 7.5°. Every hinge has to use an entered pin,
-so for now the new hinge goes to the nearest, or to the smaller of two that are as near. The page
-then gives both the sum and the pin. No pin is added and no other hinge makes up the difference, so
-the lower part of the curve turns by that much. That can be a lot at the tail, where 10° and 10°
-become 10°.
-
 ## What the owner has decided
 
 1. **A proposal has to be a hang that a crew would fly.** Besides being more even and keeping the
@@ -45,6 +36,10 @@ become 10°.
    order and the angles between those that stay joined. From the middle, the angles above and below
    it add up in the new hinge. From either end, its one hinge goes with it. The hole, the hook's
    height and the gain stay, and it's a change by hand like any other.
+8. **If those two angles add up to one that has no pin,** the new hinge goes to the nearest, or to
+   the smaller of two that are as near. The page warns, with both the sum and the pin. No pin is
+   added and no other hinge moves, so the lower part of the curve turns by the difference. That can
+   be a lot at the tail, where the Festival's 10° and 10° become 10°.
 
 ## Using it
 
