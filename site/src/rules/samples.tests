@@ -56,6 +56,30 @@ pub fn low_rig(hook_height: HookHeight) -> Plan {
   plan
 }
 
+// The Town square with 24 cabinets at 5°, high over a short field. Its pins can close a ring.
+pub fn tall_square() -> Plan {
+  var plan = Example.square.plan()
+  plan.rig.chain = Chain.of([0, 5, 10, 15, 20], List.filled(24, Kind.c), List.filled(23, 5))
+  plan.rig.hook_height = 15
+  plan.field.move(1, Mark(23, 0))
+  plan
+}
+
+pub fn tall_festival() -> Plan {
+  var plan = Example.festival.plan()
+  for _ in 0..12 { plan.rig.chain.add_cabinet() }
+  plan.rig.hook_height = 14
+  plan
+}
+
+// The Festival with every hinge at 10°. From hole 16 back, its tail aims at the stage.
+pub fn curled_festival(hole: Hole) -> Plan {
+  var plan = Example.festival.plan()
+  for i in 0..plan.rig.chain.hinges.size { plan.rig.chain.bend(i, 10) }
+  plan.rig.frame.hook_at(hole)
+  plan
+}
+
 // A proposal that leaves the plan's hook height and gain as they are.
 pub fn pinning(plan: Plan, hinges: [Angle], hole: Int) -> Proposal {
   Proposal { ..Proposal.of(plan), hinges, hole }

@@ -9,7 +9,7 @@ import ../rules/examples { Example }
 import ../rules/field { Mark }
 import ../rules/plan { HookRange, Plan }
 import ../rules/rig { Gain, HookHeight, Loudness, Tenths }
-import ../rules/samples { low_rig, plain_plan, small_rig }
+import ../rules/samples { low_rig, plain_plan, small_rig, tall_festival, tall_square }
 
 with test_tabs
 
@@ -419,4 +419,23 @@ test "an outcome that changed the hole doesn't come back once the hole may not c
   tab.click("May change the hole")
   tab.click("Undo")
   expect buttons(tab) == ["Propose angles"]
+}
+
+// How far each cabinet aims from level, up or down, as the sheet shows it.
+fn aims_on_sheet(tab: BrowserTab) -> List<F64> {
+  tab.click("Pinning sheet")
+  aims = tab.texts(css("dialog tbody td:nth-child(4)"))
+  tab.click("Close")
+  aims.map(aim => aim.replace("level", "0").cut_text("°").0.to_float() else panic("not an aim"))
+}
+
+test "a long chain is offered a good curve that doesn't curl back at the stage" {
+  set_time_limit(2m)
+  (plan, unevenness, to_beat) = each((tall_square(), "2.29", 2.29), (tall_festival(), "2.94", 1.5))
+  tab = open_plan(plan)
+  expect figures(tab)[0] == "±{unevenness} dB"
+  search(tab)
+  tab.click("Use these angles")
+  expect aims_on_sheet(tab).size == 24 and aims_on_sheet(tab).filter(aim => aim > 90.0) == []
+  expect F64(Coverage.of(saved(tab)).unevenness) < to_beat
 }

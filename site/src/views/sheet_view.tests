@@ -5,7 +5,7 @@ import ../rules/chain { Angle, Chain, Degrees, Kind }
 import ../rules/field { Mark }
 import ../rules/plan { Plan }
 import ../rules/rig { Frame, Gain, HookHeight, Rig, Tenths }
-import ../rules/samples { AnyPlan, mixed_plan, plain_plan }
+import ../rules/samples { AnyPlan, curled_festival, mixed_plan, plain_plan }
 
 with test_tabs
 
@@ -89,6 +89,26 @@ test "a chain that's too loud or too low is flagged" {
 
   plan.rig.hook_height = 2
   expect open_plan(plan).has_text(css("main .alert"), "The chain reaches the ground.")
+}
+
+fn backward_warnings(tab: BrowserTab, within: Str) -> List<Text> {
+  tab.texts(css("{within} .alert")).filter(it => it.contains("backward")).map(it => it.cut(',').0)
+}
+
+test "the page and the paper name the first cabinet that's bent backward by hand" {
+  (hole, number, aim, warnings): (Int, Int, Str, List<Text>) = each(
+    (15, 12, "88.9° down", []),
+    (16, 12, "90.5° down", ["Cabinet 12 aims backward"]),
+    (32, 10, "97.6° down", ["Cabinet 10 aims backward"]),
+  )
+
+  tab = open_plan(curled_festival(12))
+  tab.click("Rigging")
+  tab.type("In hole", "{hole}")
+  expect backward_warnings(tab, "main") == warnings
+  tab.set_printing(true)
+  expect tab.texts(css(".pinning-sheet td:nth-child(4)"))[number - 1] == aim
+  expect backward_warnings(tab, ".pinning-sheet") == warnings
 }
 
 // The chain's foot is 7.88 m up, and the ground below it is as high as the barrier's.
