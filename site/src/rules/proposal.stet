@@ -2,6 +2,7 @@
 // only this file decides.
 import ./chain { Angle }
 import ./coverage { Coverage, Hundredths }
+import ./hang { Hang }
 import ./plan { Plan, headroom }
 import ./rig { Frame, Gain, HookHeight, Rig, Tenths }
 
@@ -99,6 +100,9 @@ pub fn adopt(edit plan: Plan, proposal: Proposal) -> Verdict {
   // Whatever the rule says, a chain that people could walk under is still one.
   claim if (old plan).clearance() >= 2.5 { plan.clearance() >= 2.5 }
 
+  // However the plan hung before, no proposal leaves a cabinet aiming at the stage.
+  claim plan == old plan or faces_the_field(plan)
+
   // Nor are the amplifiers ever turned up past their limit, or the hook moved out of its range.
   claim plan.rig.gain <= max(old plan.rig.gain, old plan.highest_gain)
   claim plan.rig.hook_height <= max(old plan.rig.hook_height, (old plan.hook_range.highest) else 2)
@@ -130,6 +134,12 @@ pub spec fn is_improvement(after: Plan, before: Plan) -> Bool {
     and (after.clearance() >= 2.5 or after.clearance() >= before.clearance())
     and has_the_right_level(after, before)
     and has_the_right_height(after, before)
+    and faces_the_field(after)
+}
+
+// The sheet shows anything up to 90.05° as 90.0°, since that float is a shade under its name.
+spec fn faces_the_field(plan: Plan) -> Bool {
+  every cabinet in Hang.of(plan.rig).cabinets { -90.05 <= cabinet.aim.to_degrees() <= 90.05 }
 }
 
 spec fn has_the_right_level(after: Plan, before: Plan) -> Bool {
