@@ -15,7 +15,9 @@ written in Stet, whose pages are experimental. It has been tried only in Chromiu
 1. **A proposal has to be a hang that a crew would fly.** Besides being more even and keeping the
    fence limit, it may cost the crowd at most 3.0 dB on average, unless there's a wanted level. It
    has to leave the lowest corner at least 2.5 m above the ground below the hook, or no lower than
-   it is now. An offer that's still under 2.5 m says so. Changes by hand are free, with warnings.
+   it is now. An offer that's still under 2.5 m says so. No cabinet may *aim backward*, which is more
+   than 90.0° down or up as the sheet shows it, even if one of yours does. Changes by hand are free,
+   with warnings on the page and the sheet, which name the first cabinet that aims backward.
 2. **The fence is one point, 1.7 m up, with no margin.** Proposals often end right at the limit, and
    the level half a meter higher or lower can be about 0.7 dB more. To leave a margin, enter a lower
    limit.
@@ -103,11 +105,13 @@ Two things are only tested for every rule below:
   the screen. Only the angles, the hole, the hook's height and the gain can change.
   - It's more even, and keeps the fence limit.
   - It leaves the chain at least 2.5 m up, or no lower than it was.
+  - No cabinet aims backward.
   - With a wanted level, it gives just that, at no more than the highest gain. Without one, it keeps
     the gain, and costs the crowd at most 3.0 dB on average.
   - It leaves the hook within its range, or at its height if there's no range.
-- *Only tested:* That the search finds good proposals, and that the hole stays when "May change the
-  hole" is unticked.
+- *Only tested:* That the search finds good proposals, that only one which keeps those rules is
+  offered, and that the hole stays when "May change the hole" is unticked. So is that the rule on
+  aims rounds as the sheet does, and the warning for your own angles.
 
 **If the search finds nothing for a wanted level, the page suggests a gain or a lower level.**
 

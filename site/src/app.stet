@@ -6,7 +6,6 @@ import ./desk
 import ./opener
 import ./settings/settings { Settings }
 import ./views/chain_view { ChainView }
-import ./views/clearance { ClearanceWarning }
 import ./views/field_view { FieldView }
 import ./views/figures { Figures }
 import ./views/level_chart { LevelChart }
@@ -14,6 +13,7 @@ import ./views/plan_menu { OpenQuestion, PlanMenu }
 import ./views/proposal_bar { ProposalBar }
 import ./views/sheet_view { SheetDialog, SheetOnPaper }
 import ./views/toolbar
+import ./views/warnings { ChainWarnings }
 
 // Nothing goes around the claims on when another plan may be opened.
 claim never uses desk.replace_plan except [opener.open, opener.answer]
@@ -71,7 +71,7 @@ view Page() {
             "Your last plan couldn't be read, so this is another. If you saved it to a file, open that."
           </p>
         }
-        <ClearanceWarning/>
+        <ChainWarnings/>
         <ProposalBar/>
         <FieldView/>
         <LevelChart/>

@@ -39,8 +39,13 @@ fn start_afresh() {
 // its own.
 pub fn change(make_change: fn(edit Plan)) {
   var next = copy @plan
-  if next != @saved { @history.record(@saved) }
-  @history.change(edit next, make_change)
+  make_change(edit next)
+  step_to(next)
+}
+
+fn step_to(next: Plan) {
+  if @plan != @saved { @history.record(@saved) }
+  if next != @plan { @history.record(@plan) }
   save(next)
 }
 
@@ -66,7 +71,9 @@ pub fn use_proposal(proposal: Proposal) {
     any save(next) returned _ { next == tried }
   }
 
-  change(plan => _ = adopt(edit plan, proposal))
+  var adopted = copy @plan
+  _ = adopt(edit adopted, proposal)
+  step_to(adopted)
 }
 
 pub fn go_back() {

@@ -7,6 +7,9 @@ import ./rig { Rig }
 // The frame's holes are this many meters above the top cabinet.
 pub const frame_height = 0.12
 
+// A cabinet that aims more than this many degrees down or up, as the sheet shows it, aims backward.
+pub const max_aim = 90.0
+
 // One cabinet in the air. `corner` is its top front corner, and `aim` is in radians above the
 // horizon.
 pub data Cabinet { corner: Point, aim: F64, height: F64, depth: F64 }
@@ -14,6 +17,9 @@ pub data Cabinet { corner: Point, aim: F64, height: F64, depth: F64 }
 pub fn Cabinet.face(self) -> Point { @corner.moved(@aim, up: -@height / 2.0) }
 pub fn Cabinet.foot(self) -> Point { @corner.moved(@aim, up: -@height) }
 pub fn Cabinet.center(self) -> Point { @face().moved(@aim, ahead: -@depth / 2.0) }
+
+// The sheet rounds an aim to a tenth of a degree.
+pub fn Cabinet.aims_forward(self) -> Bool { @aim.to_degrees().abs() <= max_aim + 0.05 }
 
 fn Cabinet.lowest(self) -> F64 {
   @center().y - (@height * @aim.cos().abs() + @depth * @aim.sin().abs()) / 2.0
@@ -28,6 +34,9 @@ pub fn Hang.lowest(self) -> F64 {
   for cabinet in @cabinets { lowest = min(lowest, cabinet.lowest()) }
   lowest
 }
+
+// The place of the first cabinet from the top that aims backward.
+pub fn Hang.first_backward(self) -> Size? { @cabinets.find_where(it => not it.aims_forward()) }
 
 pub fn Hang.of(rig: Rig) -> Hang {
   claim result.cabinets.size == rig.chain.cabinets.size

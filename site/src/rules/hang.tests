@@ -1,6 +1,7 @@
 import math
 import ./chain { Angle }
 import ./samples { AnyPlan, mixed_plan, plain_rig }
+import ../words
 
 fn tilt_of(rig: Rig) -> Text { Hang.of(rig).tilt.to_degrees().to_fixed(2) }
 
@@ -102,3 +103,24 @@ fn beside(from: Point, aim: F64, ahead: F64, down: F64) -> Point {
 }
 
 fn is_near(a: Point, b: Point) -> Bool { (a.x - b.x).hypot(a.y - b.y) < 1e-9 }
+
+fn is_shown_past_90(aim: F64) -> Bool {
+  (words.aim(aim).cut_text("°").0.to_float() else 0.0) > 90.0
+}
+
+test "a cabinet aims backward from the very float that the sheet shows as 90.1°, down or up" {
+  var cabinet = Hang.of(plain_rig([])).cabinets[0], shown = Set<Bool>()
+  cabinet.aim = each(90.05, -90.05).to_radians() - 1e-14
+  for _ in 0..100 {
+    cabinet.aim = cabinet.aim.nextafter(2.0)
+    expect cabinet.aims_forward() == not is_shown_past_90(cabinet.aim)
+    shown.add(cabinet.aims_forward())
+  }
+
+  expect shown.size == 2
+}
+
+test "the first backward cabinet is the first that the sheet shows past 90.0°" (sample: AnyPlan) {
+  hang = Hang.of(sample.plan().rig)
+  expect hang.first_backward() == hang.cabinets.find_where(it => is_shown_past_90(it.aim))
+}

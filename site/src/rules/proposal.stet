@@ -19,6 +19,7 @@ pub type Verdict =
   | too_quiet
   | off_level
   | too_low
+  | aims_backward
   | gain_not_allowed
   | height_not_allowed
   | does_not_fit
@@ -78,12 +79,15 @@ pub spec fn differs_only_in_setup(a: Plan, b: Plan) -> Bool {
 
 // Both plans are estimated afresh, so a proposal that was made for an earlier plan gets no credit.
 pub fn Proposal.verdict(self, plan: Plan) -> Verdict {
+  claim (result == :better) == (@tried_on(plan) is some(after) and is_improvement(after, plan))
+
   tried = @tried_on(plan) else return :does_not_fit
   (lowest, highest) = plan.hook_range.ends() else (plan.rig.hook_height, plan.rig.hook_height)
   if @hook_height < lowest or @hook_height > highest { return :height_not_allowed }
   may_set_gain = plan.wanted_level is not none
   if may_set_gain and @gain > plan.highest_gain { return :gain_not_allowed }
   if not may_set_gain and @gain != plan.rig.gain { return :gain_not_allowed }
+  if Hang.of(tried.rig).first_backward() is not none { return :aims_backward }
 
   (proposed, limits) = (Coverage.of(tried), Limits.of(plan))
   if proposed.fence > limits.fence { return :too_loud }

@@ -3,7 +3,7 @@ import ./field { Height, Mark }
 import ./hang { Hang }
 import ./plan { HookRange }
 import ./rig { Loudness }
-import ./samples { low_rig, mixed_plan, pinning, plain_plan, small_rig }
+import ./samples { curled_festival, low_rig, mixed_plan, pinning, plain_plan, small_rig }
 import ./slow_estimate
 
 // By the reference, this is ±8.34 dB, with 72.8 dB at the fence.
@@ -168,6 +168,12 @@ test "the highest gain, the fence limit and the range can each be met exactly, b
   )
 
   expect put_to_rule(curve_k, Plan { ..plan, hook_range }) == verdict
+}
+
+test "a backward curve is refused even if my own is further back" {
+  before = Plan { ..curled_festival(32), fence_limit: 100 }
+  expect put_to_rule(Proposal.of(curled_festival(15)), before) == :better
+  expect put_to_rule(Proposal.of(curled_festival(16)), before) == :aims_backward
 }
 
 test "a wanted level takes the place of the 3.0 dB rule" {

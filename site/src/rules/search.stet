@@ -4,7 +4,7 @@ import random
 import ./chain { degrees }
 import ./coverage { Coverage }
 import ./gain { most_gain }
-import ./hang { Hang }
+import ./hang { Hang, max_aim }
 import ./plan { Plan }
 import ./proposal { Limits, Proposal }
 import ./rig { Tenths, least_gain }
@@ -26,9 +26,9 @@ const height_steps = [1, 2, 5, 10]
 // At first, a step that's this many decibels worse is still often taken.
 const first_temperature = 0.15
 
-// A trial that's too quiet for the crowd or hangs too low is ruled out. The search goes on from
-// one only until it has another, since bringing the hook into its range may rule out the start. It
-// may go on from one that's too loud, as the starting angles themselves may be.
+// A trial that's too quiet for the crowd, hangs too low or aims backward is ruled out. The search
+// goes on from one only until it has another, since the start itself may be ruled out. It may go on
+// from one that's too loud, as the starting angles themselves may be.
 //
 // With a wanted level, `miss` is how far the trial is from it. For a trial that's no more even it's
 // the greatest number, since that one couldn't be offered at any level.
@@ -51,8 +51,17 @@ fn Trial.as_it_is(take plan: Plan, coverage: Coverage, limits: Limits) -> Trial 
   excess = max(F64(coverage.fence - limits.fence), 0.0)
   clearance = plan.clearance()
   sunk = max(limits.clearance - clearance, 0.0) + max(-clearance, 0.0)
-  cost = F64(coverage.unevenness) + excess + overshoot(plan, Hang.of(plan.rig)) + 10.0 * sunk
-  Trial { plan, is_too_loud: excess > 0.0, is_ruled_out: clearance < limits.clearance, cost }
+  hang = Hang.of(plan.rig)
+  cost = F64(coverage.unevenness) + excess + overshoot(plan, hang) + 10.0 * sunk + overturn(hang)
+  is_ruled_out = clearance < limits.clearance or hang.first_backward() is not none
+  Trial { plan, is_too_loud: excess > 0.0, is_ruled_out, cost }
+}
+
+// The degrees by which the worst cabinet aims backward, which lead the search out of such a start.
+fn overturn(hang: Hang) -> F64 {
+  var most = max_aim
+  for cabinet in hang.cabinets { most = max(most, cabinet.aim.to_degrees().abs()) }
+  most - max_aim
 }
 
 // The gain needs no searching, since only one can give the wanted level, or come nearest to it.

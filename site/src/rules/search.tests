@@ -16,7 +16,7 @@ fn tried(proposal: Proposal, plan: Plan) -> Plan {
 
 test "each example gets a better curve, which never straightens on the way down" {
   set_time_limit(120s)
-  (example, at_worst) = each((Example.festival, 1.70), (:amphitheater, 0.80), (:square, 1.05))
+  (example, at_worst) = each((Example.festival, 1.67), (:amphitheater, 0.79), (:square, 1.04))
   proposal = searched(example.plan())
   expect proposal.verdict(example.plan()) == :better
   expect proposal.hinges == proposal.hinges.sorted()
@@ -142,13 +142,17 @@ test "the search gets as close to the height limit as a known good curve does" {
   expect found.verdict(plan) == :better and Coverage.of(tried(found, plan)).unevenness <= 2.10
 }
 
-test "whatever the plan, the search holds no curve that's too quiet or too low" (plan: Plan) {
+test "whatever the plan, the search holds no curve that's too quiet, too low or backward" (
+  plan: Plan,
+) {
   set_time_limit(120s)
+  is_mine_allowed = Hang.of(plan.rig).first_backward() is none
   var search = Search(plan, true), has_kept_the_limits = false
   for _ in 0..20 {
     // Bringing the hook into its range may leave the start too quiet or too low.
-    has_kept_the_limits =
-      has_kept_the_limits or not search.best.is_ruled_out or search.proposal() == Proposal.of(plan)
+    has_kept_the_limits = has_kept_the_limits
+      or not search.best.is_ruled_out
+      or (is_mine_allowed and search.proposal() == Proposal.of(plan))
     search.advance()
     if not has_kept_the_limits { continue }
     held = tried(search.proposal(), plan)
@@ -157,6 +161,7 @@ test "whatever the plan, the search holds no curve that's too quiet or too low" 
     }
 
     expect held.clearance() >= 2.5 or held.clearance() >= plan.clearance()
+    expect Hang.of(held.rig).cabinets.all(it => it.aim.to_degrees().abs() < 90.051)
   }
 }
 

@@ -1,10 +1,11 @@
 // Asks for a proposal, and says what came of it.
 import icons { Icon }
-import ./clearance
+import ./warnings
 import ../adviser
 import ../desk
 import ../rules/coverage { Coverage }
 import ../rules/gain { gain_to_set, level_to_want }
+import ../rules/hang { max_aim }
 import ../rules/plan { Plan, headroom }
 import ../rules/proposal { Proposal, max_loss }
 import ../rules/rig { Gain, Loudness }
@@ -67,6 +68,7 @@ view Outcome(proposal: Proposal, coverage: Coverage) {
       "This one averages {coverage.average} dB"
     </NoOffer>
     :too_low => <NoOffer proposal={proposal}>"This one hangs too low"</NoOffer>
+    :aims_backward => <NoOffer proposal={proposal}>"This one aims a cabinet backward"</NoOffer>
     else => <NoOffer proposal={proposal} headline="Nothing more even was found within the limits.">
       "The search ended at ±{coverage.unevenness} dB"
     </NoOffer>
@@ -100,7 +102,7 @@ view Consequences(plan: Plan) {
       "."
     </small>
   }
-  if clearance.shortfall(plan) is some(low) {
+  if warnings.shortfall(plan) is some(low) {
     <small class="low">"With these angles, the chain {low}."</small>
   }
 }
@@ -116,6 +118,7 @@ view SearchLimits() {
     if desk.plan.hook_range.ends() is some((lowest, highest)) {
       "a hook height from {lowest} to {highest} m, "
     }
+    "no cabinet that aims backward (past {max_aim.to_fixed(1)}° down or up), "
     "and a chain that's at least {headroom} m up or no lower than yours."
   </small>
 }

@@ -9,7 +9,9 @@ import ../rules/examples { Example }
 import ../rules/field { Mark }
 import ../rules/plan { HookRange, Plan }
 import ../rules/rig { Gain, HookHeight, Loudness, Tenths }
-import ../rules/samples { low_rig, plain_plan, small_rig, tall_festival, tall_square }
+import ../rules/samples {
+  curled_festival, low_rig, plain_plan, small_rig, tall_festival, tall_square,
+}
 
 with test_tabs
 
@@ -87,6 +89,7 @@ test "turning down is offered in place of a curve that throws the crowd's sound 
     "Nothing more even was found within the limits.",
     "The search ended at ±7.21 dB, so your angles stay.",
     "The limits are 75.0 dB at the fence, an average at most 3.0 dB below yours, "
+      + "no cabinet that aims backward (past 90.0° down or up), "
       + "and a chain that's at least 2.5 m up or no lower than yours.",
   ]
   expect saved(tab) == small_rig() and tab.is_disabled("Undo")
@@ -271,7 +274,8 @@ test "nothing is offered in a range that's too low for any curve, and the range 
   expect said(tab)[1] == "This one hangs too low, so your angles stay."
   expect said(tab)[2]
     == "The limits are 100.0 dB at the fence, an average at most 3.0 dB below yours, "
-      + "a hook height from 2.0 to 3.0 m, and a chain that's at least 2.5 m up or no lower than yours."
+      + "a hook height from 2.0 to 3.0 m, no cabinet that aims backward (past 90.0° down or up), "
+      + "and a chain that's at least 2.5 m up or no lower than yours."
   expect tab.texts(css(".bar button")) == ["Keep mine"] and saved(tab) == plan
 }
 
@@ -352,6 +356,7 @@ test "if nothing is found, the gain can be set within the wanted level and the f
   expect buttons(tab) == ["Set the gain to {gain} dB", "Keep mine"] and saved(tab) == plan
   expect said(tab)[2]
     == "The limits are 88.0 dB at the fence, an average of {wanted} dB, a gain of at most 0.0 dB, "
+      + "no cabinet that aims backward (past 90.0° down or up), "
       + "and a chain that's at least 2.5 m up or no lower than yours."
   tab.click("Set the gain to {gain} dB")
   plan.rig.gain = gain
@@ -438,4 +443,25 @@ test "a long chain is offered a good curve that doesn't curl back at the stage" 
   tab.click("Use these angles")
   expect aims_on_sheet(tab).size == 24 and aims_on_sheet(tab).filter(aim => aim > 90.0) == []
   expect F64(Coverage.of(saved(tab)).unevenness) < to_beat
+}
+
+test "my own backward curve is offered a way out, with or without a retry" {
+  set_time_limit(2m)
+  wanted_level: Loudness? = each(none, some(110))
+  tab = open_plan(Plan { ..curled_festival(32), wanted_level })
+  search(tab)
+  if wanted_level is not none { search(tab, button: "Want {suggested(tab)} dB and retry") }
+  tab.click("Use these angles")
+  expect aims_on_sheet(tab).all(aim => aim <= 90.0) and tab.count(css("main .alert")) == 0
+}
+
+// Ten hinges of 20° turn by more than a half circle, so no hole keeps both ends forward.
+test "nothing is offered if every curve aims backward, and that limit is named" {
+  var plan = Plan { ..plain_plan(List.filled(10, 20), hole: 7), wanted_level: each(none, some(80)) }
+  plan.rig.chain.set_pins([20])
+  tab = open_plan(plan)
+  search(tab)
+  expect said(tab)[1] == "This one aims a cabinet backward, so your angles stay."
+  expect said(tab)[2].contains("no cabinet that aims backward (past 90.0° down or up)")
+  expect buttons(tab).filter(it => not it.starts_with("Set the gain")) == ["Keep mine"]
 }

@@ -2,8 +2,8 @@
 import icons { Icon }
 import extra/data_table
 import widgets/dialog
-import ./clearance { ClearanceWarning }
 import ./hardware
+import ./warnings { ChainWarnings }
 import ../desk
 import ../drawing/close_up
 import ../rules/sheet { Row }
@@ -41,7 +41,7 @@ view Sheet(children: view()) {
   if desk.is_too_loud {
     <p class="alert danger">"This hang is over the fence limit."</p>
   }
-  <ClearanceWarning/>
+  <ChainWarnings/>
   <Facts/>
   <div class="body"><Rows/><Picture/></div>
   <p class="muted small-print">
