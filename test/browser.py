@@ -75,6 +75,14 @@ class Tab:
         for step in "mousePressed", "mouseReleased":
             self.call("Input.dispatchMouseEvent", type=step, x=x, y=y, button="left", clickCount=1)
 
+    def open_file(self, path):
+        """Opens a plan through the menu and the browser's file chooser."""
+        self.call("Page.setInterceptFileChooserDialog", enabled=True)
+        self.click("Plans")
+        self.click("Open a file…")
+        chooser = self.event("Page.fileChooserOpened")
+        self.call("DOM.setFileInputFiles", files=[path], backendNodeId=chooser["backendNodeId"])
+
 
 class QuietHandler(http.server.SimpleHTTPRequestHandler):
     def log_message(self, *_):

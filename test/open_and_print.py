@@ -39,10 +39,7 @@ def wait_for_title(tab, title):
 
 
 def open_file(tab, path):
-    tab.click("Plans")
-    tab.click("Open a file…")
-    chooser = tab.event("Page.fileChooserOpened")
-    tab.call("DOM.setFileInputFiles", files=[path], backendNodeId=chooser["backendNodeId"])
+    tab.open_file(path)
     wait_for_title(tab, "Main left")
 
 
@@ -66,7 +63,6 @@ with (
 ):
     json.dump(PLAN, file)
     file.flush()
-    tab.call("Page.setInterceptFileChooserDialog", enabled=True)
     open_file(tab, file.name)
 
     # A browser reports no change when the same file is chosen twice, unless the page sees to it.

@@ -1,5 +1,5 @@
 import json
-import test_tabs { BrowserTab, css, open_tab }
+import test_tabs { BrowserTab, css, open_tab, wait }
 import ../pages { enter, figures, open_plan, open_sample, pinned, pull, saved }
 import ../rules/examples { Example }
 import ../rules/plan { HookRange, Plan }
@@ -87,6 +87,22 @@ test "looking at an example doesn't cost me my plan" {
   expect saved(tab) == Example.square.plan() and tab.is_visible("8 cabinets")
   tab.click("Undo")
   expect saved(tab) == small_rig() and tab.is_disabled("Undo")
+}
+
+test "after saving to open another, the page names the file to check, until that's dismissed" {
+  tab = open_tab("/")
+  enter(tab, "Name of this hang", "Main left")
+  choose_example(tab, :square)
+  tab.click("Save to a file, then open")
+  wait(1m)
+  expect tab.downloads().map(file => file.name) == ["Main left.json"]
+  expect tab.is_visible(
+    "Opened “Town square”. Your plan was sent to your downloads as “Main left.json”. "
+      + "Check that it's there, since Undo brings your plan back only until a reload."
+  )
+
+  tab.click("Dismiss")
+  expect tab.count(css(".toast")) == 0
 }
 
 test "an example gives way at once, until it's changed" {
