@@ -18,6 +18,14 @@ import ./views/warnings { ChainWarnings }
 // Nothing goes around the claims on when another plan may be opened.
 claim never uses desk.replace_plan except [opener.open, opener.answer]
 
+// A disk takes names of 255 bytes, and a browser adds up to 50 while it saves a second copy. It
+// drops a file whose name is then too long, and tells the page nothing.
+claim before Files.from_bytes(name, _, _) { name.size <= 255 - 50 }
+
+claim before Files.download(file) {
+  any Files.from_bytes(_, _, _) returned made { made == file }
+}
+
 fn button_under(event: PointerEvent) -> HTMLElement? {
   target = try (try (try browser.event_of(event.handle)).target).as<Element>()
   (try target.closest("button, [role=button], label:has([type=checkbox])")).as<HTMLElement>()

@@ -105,6 +105,23 @@ test "after saving to open another, the page names the file to check, until that
   expect tab.count(css(".toast")) == 0
 }
 
+test "whatever its name, a plan's file fits a disk, is named, and opens as the same plan" (
+  start: Text,
+  letter: Char,
+  count: u8,
+) {
+  set_time_limit(2m)
+  plan = Plan { ..plain_plan([]), title: start + "{letter}{letter}".repeat(count) }
+  tab = open_plan(plan)
+  choose_example(tab, :square)
+  tab.click("Save to a file, then open")
+  file = tab.downloads()[0]
+  expect file.name.size <= 205 and file.name.ends_with(".json")
+  expect tab.has_text(css(".toast"), "“{file.name.words().list().join(" ")}”")
+  choose_file(tab, file.text())
+  expect saved(tab) == plan
+}
+
 test "an example gives way at once, until it's changed" {
   tab = open_tab("/")
   choose_example(tab, :square)
