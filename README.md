@@ -6,7 +6,7 @@ written in Stet, whose pages are experimental. It has been tried only in Chromiu
 
     stet run --watch       # serves the page, and prints its address
     stet test              # runs the tests, some of them in Chromium
-    stet test --scripts    # also prints to PDF and crashes the browser, which needs Python 3.10
+    stet test --scripts    # also saves, prints and crashes in a browser, which needs Python 3.10
     stet prove             # proves the claims
     stet release           # writes the site to site/dist
 
@@ -23,7 +23,9 @@ written in Stet, whose pages are experimental. It has been tried only in Chromiu
    limit.
 3. **One plan for each browser is enough,** so the page asks before a file or an example replaces
    it. You can save yours to a file first, open the other without saving, or cancel, as Escape does.
-   It doesn't ask if yours is an unchanged example, or the same as the one being opened.
+   It doesn't ask if yours is an unchanged example, or the same as the one being opened. The page
+   can't know whether a download was kept, so after saving first it names the file for you to check.
+   Undo brings your plan back only until a reload.
 4. **With a wanted level, a proposal sets the gain too,** to no more than the highest gain, and its
    average as shown has to equal that level. Without one, it never changes the gain.
 5. **With a lowest and a highest hook height, a proposal sets the hook's height too,** within that
@@ -131,6 +133,12 @@ Two things are only tested for every rule below:
 - *Only tested:* That the saving step really downloads a file with your plan in it, that agreeing
   opens the plan that you chose, and that cancelling leaves Undo and Redo as they were.
 
+**A saved file opens as the same plan, whatever its name.**
+
+- *Proved:* No file that the page hands to the browser has a name of over 205 bytes.
+- *Only tested:* That the file reaches the disk under the name that the page gives, and opens as the
+  same plan.
+
 **Each cabinet counts as its own type.**
 
 - *Proved:* Each has its type's height and depth. Each below the top one hangs from the foot of the
@@ -156,8 +164,8 @@ checked against its limits.
   unless a level isn't a finite number, and that it always is one is only tested.
 - The claims in adviser.stet, desk.stet and opener.stet assume that vars and live values behave as
   Stet's experimental model of a page says.
-- A page can't tell whether a download was kept. If you cancel the browser's own Save dialog, the
-  other plan has still been opened, and Undo brings yours back until the page is reloaded.
+- A page can't tell whether a download was kept. If the browser blocks it, or you cancel its Save
+  dialog, the other plan has still been opened, and Undo brings yours back only until a reload.
 
 **How the estimate is tested.** The tilt and the levels are compared with figures worked out by hand,
 and with reference/model.py, for chains of one type and of mixed types. Generated chains of 1 to 24
@@ -196,6 +204,9 @@ assumptions, and nothing has been compared with measurements of real loudspeaker
   the best one, and where very few keep the limits, it may miss them all. With a wanted level or a
   range it makes 4,000 trials in place of 1,500, which takes about 7 seconds for 24 cabinets.
 - A plan holds up to 24 cabinets of three types, 32 pins from 0 to 20°, and 24 points on the ground.
+- A file is named after the first 200 bytes of its plan's name, with _ for any character that a
+  file's name can't have. The plan inside keeps its whole name. The browser may add a number if that
+  file is there already. The message that names the file stays until it's dismissed.
 - A comma in a number is a decimal point, so 7,5 is one pin. To type several, put spaces between.
 - Clicking a button enters what you were typing first, as Enter would.
 

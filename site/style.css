@@ -32,6 +32,7 @@
 
 .panel h2 { margin: 0; font-size: 0.9rem; }
 .hint { margin: 0; color: var(--dim); font-size: 0.78rem; }
+.toast { overflow-wrap: anywhere; }
 
 /* A drawing is given only a width, so that the pointer's place scales exactly to its viewBox. */
 .drawing { display: block; width: 100%; user-select: none; font-size: 12px; font-variant-numeric: tabular-nums; }

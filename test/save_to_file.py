@@ -32,7 +32,8 @@ def wait_for_download(tab):
 
 
 def check_saving(tab, title, folder):
-    tab.call("Browser.setDownloadBehavior", behavior="allow", downloadPath=folder, eventsEnabled=True)
+    saving = {"behavior": "allow", "downloadPath": folder, "eventsEnabled": True}
+    tab.call("Browser.setDownloadBehavior", **saving)
     rename(tab, title)
     tab.click("Plans")
     tab.click("Save to a file")

@@ -4,6 +4,7 @@ import json
 import widgets/toasts
 import ./desk
 import ./rules/examples { Example }
+import ./rules/file_name
 import ./rules/plan { Plan }
 
 pub type Answer = save_first | discard | cancel
@@ -33,8 +34,16 @@ pub fn answer(choice: Answer) {
 
   other = @waiting.take() else return
   if choice == :cancel { return }
-  if choice == :save_first { download() }
-  start_from(other)
+  if choice == :discard { return start_from(other) }
+
+  // The page can't know whether the download was kept, so this stays until it's dismissed.
+  saved_as = download()
+  desk.replace_plan(other)
+  toasts.show(
+    "Opened “{other.title}”. Your plan was sent to your downloads as “{saved_as}”. "
+      + "Check that it's there, since Undo brings your plan back only until a reload.",
+    duration: 0s,
+  )
 }
 
 fn start_from(other: Plan) {
@@ -42,7 +51,9 @@ fn start_from(other: Plan) {
   toasts.show("Opened “{other.title}”. Undo brings back the plan that you had.")
 }
 
-pub fn download() {
-  name: Text = if desk.plan.title.is_blank() { "hang" } else { desk.plan.title.trim() }
-  Files.download(Files.from_bytes("{name}.json", "application/json", json.encode(desk.plan)))
+// Returns the file's name.
+pub fn download() -> Text {
+  name = file_name.of(desk.plan.title)
+  Files.download(Files.from_bytes(name, "application/json", json.encode(desk.plan)))
+  name
 }

@@ -1,5 +1,6 @@
 import json
 import ./coverage { Coverage }
+import ./file_name
 import ./samples { mixed_plan }
 import ./sheet
 
@@ -19,4 +20,15 @@ test "a file with any one character changed is refused, or is a plan that can be
   }
 
   expect opened > 0
+}
+
+test "whatever its name, a plan's file fits a disk, and reads back as the same plan" (
+  start: Text,
+  letter: Char,
+  count: u8,
+) {
+  plan = Plan { ..mixed_plan(), title: start + "{letter}{letter}".repeat(count) }
+  name = file_name.of(plan.title)
+  expect name.size <= 205 and name.ends_with(".json") and not name.starts_with(".")
+  expect json.try_decode<Plan>(json.encode(plan)) == plan
 }

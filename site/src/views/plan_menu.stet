@@ -21,7 +21,7 @@ pub view PlanMenu() {
   />
   <menus.Menu class="ghost">
     view label() { "Plans" <Icon name={icons.chevron_down}/> }
-    <menus.MenuItem on.click={opener.download()}>"Save to a file"</menus.MenuItem>
+    <menus.MenuItem on.click={_ = opener.download()}>"Save to a file"</menus.MenuItem>
     <menus.MenuItem on.click={Window.click_match("#plan-file", 0)}>"Open a file…"</menus.MenuItem>
     <hr/>
     for example in Example.all {

@@ -105,19 +105,17 @@ test "after saving to open another, the page names the file to check, until that
   expect tab.count(css(".toast")) == 0
 }
 
-test "whatever its name, a plan's file fits a disk, is named, and opens as the same plan" (
-  start: Text,
-  letter: Char,
-  count: u8,
-) {
+test "under an odd name, a plan's file is named on a phone's screen, and opens as the same plan" {
   set_time_limit(2m)
-  plan = Plan { ..plain_plan([]), title: start + "{letter}{letter}".repeat(count) }
+  title: Text = each("音".repeat(80), "a".repeat(300), "", "\"\\/\0\n\u{202e}\u{feff}")
+  plan = Plan { ..plain_plan([]), title }
   tab = open_plan(plan)
+  tab.resize(360, 740)
   choose_example(tab, :square)
   tab.click("Save to a file, then open")
   file = tab.downloads()[0]
-  expect file.name.size <= 205 and file.name.ends_with(".json")
-  expect tab.has_text(css(".toast"), "“{file.name.words().list().join(" ")}”")
+  expect file.name.size <= 205 and tab.has_text(css(".toast"), "“{file.name}”")
+  expect not tab.overflows_horizontally(css(".toast"))
   choose_file(tab, file.text())
   expect saved(tab) == plan
 }
