@@ -1,8 +1,10 @@
 // In the sample's drawing, x is 62 + 6.418 × the distance, and y is 298 − 17.33 × (the height +
 // 1.2).
-import test_tabs { BrowserTab, css }
-import ../pages { drawn, figures, open_sample, saved }
+import json
+import test_tabs { BrowserTab, css, open_tab }
+import ../pages { drawn, enter, fact, figures, open_sample, saved }
 import ../rules/field { Mark }
+import ../rules/samples { plain_plan }
 
 with test_tabs
 
@@ -74,4 +76,64 @@ test "a height that's entered in the middle of a stroke goes to the point that i
   tab.focus("Fence height")
   for key in ["ctrl+a", "7", "enter"] { tab.press(key) }
   expect saved(tab).field.fence() == Mark(100, 7)
+}
+
+// In the Festival's drawing, x is 62 + 5.835 × the distance, and y is as in the sample's.
+fn hold(tab: BrowserTab, from: (F64, F64), to: (F64, F64)) {
+  tab.point_at(css("#field"), from.0, from.1)
+  tab.pointer_down()
+  tab.point_at(css("#field"), (from.0 + to.0) / 2.0, (from.1 + to.1) / 2.0)
+  tab.point_at(css("#field"), to.0, to.1)
+}
+
+fn news(tab: BrowserTab) -> List<Text> { tab.texts(css(".toast")).map(it => it.replace(" ×", "")) }
+
+test "a stroke that starts above the barrier leaves it, and the sheet's heights, as they were" {
+  tab = open_tab("/")
+  hold(tab, (97.0, 251.2), (470.5, 199.2))
+  tab.pointer_up()
+  expect saved(tab).field.barrier() == Mark(6, 0) and saved(tab).field.back() == Mark(70, 4.5)
+  expect news(tab) == []
+  tab.click("Pinning sheet")
+  expect fact(tab, "Hook height") == "10.0 m" and fact(tab, "Lowest corner") == "5.96 m"
+}
+
+const hook_news = "The hook is now 8.5 m above the ground, which is level with the barrier."
+
+test "typing the barrier's height says how high the hook now is, and its distance doesn't" {
+  tab = open_tab("/")
+  tab.click("Field")
+  enter(tab, "Barrier distance", "8")
+  enter(tab, "Back height", "4")
+  expect news(tab) == []
+  enter(tab, "Barrier height", "1.5")
+  expect news(tab) == [hook_news]
+  tab.click("Pinning sheet")
+  expect fact(tab, "Hook height") == "8.5 m"
+}
+
+test "dragging the barrier up says so once, when the drag is kept, however it ends" {
+  (key, is_kept) =
+    each(("", true), ("escape", false), ("left", true), ("ctrl+z", false), ("ctrl+shift+z", true))
+  tab = open_tab("/")
+  hold(tab, (97.0, 277.2), (97.0, 251.2))
+  expect tab.is_visible("6.0 m, 1.5 m high") and news(tab) == []
+  if key != "" { tab.press_in("Hook", key) }
+  tab.pointer_up()
+  expect news(tab) == if is_kept { [hook_news] } else { [] }
+  tab.click("Pinning sheet")
+  expect fact(tab, "Hook height") == if is_kept { "8.5 m" } else { "10.0 m" }
+}
+
+test "nothing is said of the hook for a barrier that's dragged along, or for another plan's" {
+  tab = open_tab("/")
+  var raised = plain_plan([1])
+  raised.field.move(0, Mark(10, 2))
+  tab.add_file("raised.json", "application/json", json.encode(raised).bytes)
+  tab.type("Plan file", "raised.json")
+  hold(tab, (126.2, 242.6), (158.3, 242.6))
+  tab.pointer_up()
+  expect saved(tab).field.barrier() == Mark(15, 2)
+  for _ in 0..2 { tab.click("Undo") }
+  expect news(tab) == ["Opened “Test”. Undo brings back the plan that you had."]
 }
