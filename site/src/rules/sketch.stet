@@ -14,6 +14,11 @@ const least_share = 0.03
 // beyond the stroke's ends stay as they are. Returns none if the stroke is too short, or if those
 // marks leave no room for its own.
 pub fn redrawn(field: Field, stroke: [Point]) -> Field? {
+  // The sheet's heights are measured from the ground below the hook, so no stroke may move that.
+  claim if result is some(redone) {
+    redone.barrier() == field.barrier() and redone.ground_below_hook() == field.ground_below_hook()
+  }
+
   (front, back) = (F64(field.barrier().distance), F64(field.back().distance))
   var from = back, to = front
   for point in stroke {

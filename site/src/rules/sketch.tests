@@ -1,3 +1,4 @@
+import ./plan { Plan }
 import ./samples { bank }
 
 test "a straight stroke past both ends leaves only the barrier, the back and the fence" {
@@ -31,4 +32,10 @@ test "no stroke moves the fence, or the ends of the audience" (field: Field, mar
   expect after.fence() == field.fence()
   expect after.barrier().distance == field.barrier().distance
   expect after.back().distance == field.back().distance
+}
+
+test "no stroke changes a height on the sheet" (plan: Plan, marks: List<Mark>) {
+  after = Plan { ..plan, field: redrawn(plan.field, marks.map(mark => mark.point())) else return }
+  expect after.hook_above_ground() == plan.hook_above_ground()
+  expect after.clearance() == plan.clearance()
 }
