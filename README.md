@@ -48,7 +48,9 @@ written in Stet, whose pages are experimental. It has been tried only in Chromiu
 ## Using it
 
 1. **Draw the slope** across the crowd, or drag the barrier, the back and the fence. The Field tab
-   has the same points as numbers, the fence limit, the wanted level and the highest gain.
+   has the same points as numbers, the fence limit, the wanted level and the highest gain. A stroke
+   shapes only the ground beyond the barrier. If you drag or type the barrier to another height, the
+   page says how high the hook now is above the ground.
 2. **Enter your hardware** under Cabinets and Rigging: sizes, spread, pin angles, the frame, and
    the heights that the hook may have.
 3. **Bend the chain.** Drag a cabinet sideways to change the pin above it, the tail to curl the
@@ -99,6 +101,13 @@ Two things are only tested for every rule below:
   pin, and its estimated aim and height.
 - *Only tested:* The rest of the sheet, such as the hole, the hook's height and the load, and that
   Print puts every row on paper.
+
+**Drawing the slope never changes the hook's height on the sheet.**
+
+- *Proved:* Whatever the stroke, the field that it gives has the same barrier, and the same ground
+  below the hook.
+- *Only tested:* That the ground follows the stroke, that the rest of the plan stays, and the message
+  when you move the barrier yourself.
 
 **A proposal is used only if it's more even and keeps every limit.**
 

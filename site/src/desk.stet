@@ -1,6 +1,7 @@
 // The plan that's being worked on, which is saved in the browser, and its history.
 import storage
 import extra/undo
+import widgets/toasts
 import ./rules/coverage { Coverage }
 import ./rules/examples { Example }
 import ./rules/hang { Hang }
@@ -40,7 +41,15 @@ fn start_afresh() {
 pub fn change(make_change: fn(edit Plan)) {
   var next = copy @plan
   make_change(edit next)
+  announce_hook(next)
   step_to(next)
+}
+
+// The sheet measures the hook from the ground below it, which goes up and down with the barrier.
+fn announce_hook(next: Plan) {
+  if next.field.ground_below_hook() == @saved.field.ground_below_hook() { return }
+  height = next.hook_above_ground()
+  toasts.show("The hook is now {height} m above the ground, which is level with the barrier.")
 }
 
 fn step_to(next: Plan) {
@@ -54,7 +63,7 @@ pub fn set_wanted_level(level: Loudness?) { change(plan => plan.wanted_level = l
 pub fn set_title(title: Str) { change(plan => plan.title = title) }
 
 // This is the only way from an example or a file into the plan.
-pub fn replace_plan(other: Plan) { change(plan => plan = copy other) }
+pub fn replace_plan(other: Plan) { step_to(other) }
 
 // This is the only way from a proposal into the plan.
 pub fn use_proposal(proposal: Proposal) {
@@ -73,11 +82,13 @@ pub fn use_proposal(proposal: Proposal) {
 
   var adopted = copy @plan
   _ = adopt(edit adopted, proposal)
+  announce_hook(adopted)
   step_to(adopted)
 }
 
 pub fn go_back() {
-  keep_drag()
+  // A drag is kept without a word, since it's what is undone.
+  step_to(copy @plan)
   var next = copy @saved
   @history.undo(edit next)
   save(next)

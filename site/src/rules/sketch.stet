@@ -10,7 +10,7 @@ const wobble = 0.15
 // A stroke that's shorter than this share of the field is taken for a click.
 const least_share = 0.03
 
-// Replaces the slope under a stroke. The barrier and the back keep their distances, and the marks
+// Replaces the slope under a stroke. The back keeps its distance, and the barrier and the marks
 // beyond the stroke's ends stay as they are. Returns none if the stroke is too short, or if those
 // marks leave no room for its own.
 pub fn redrawn(field: Field, stroke: [Point]) -> Field? {
@@ -29,6 +29,9 @@ pub fn redrawn(field: Field, stroke: [Point]) -> Field? {
 
   var drawn = samples(stroke, from, to)
   (first, last) = (try drawn.first(), try drawn.last())
+
+  // A stroke that reaches the barrier is joined to it.
+  if first.distance <= field.barrier().distance { drawn[0] = field.barrier() }
   before = field.marks.filter(mark => mark.distance < first.distance)
   after = field.marks.filter(mark => mark.distance > last.distance)
   simplify(edit drawn, max_marks - before.size - after.size)
@@ -59,6 +62,8 @@ fn height_at(stroke: [Point], x: F64) -> F64? {
 // Drops the marks that matter least, until each that's left is a real bend and there's room for
 // all.
 fn simplify(edit marks: List<Mark>, room: Int) {
+  claim marks.first() == old marks.first()
+
   while marks.size > 2 {
     var slightest: Size = 1
     for i in 2..marks.size - 1 {

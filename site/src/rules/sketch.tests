@@ -2,8 +2,13 @@ import ./plan { Plan }
 import ./samples { bank }
 
 test "a straight stroke past both ends leaves only the barrier, the back and the fence" {
+  field = redrawn(bank(), [Point(70.0, 6.0), Point(0.0, -1.0)])
+  expect field?.marks == [Mark(10, 0), Mark(50, 4), Mark(100, 2)]
+}
+
+test "if a stroke passes over the barrier, the ground rises to it just beyond" {
   field = redrawn(bank(), [Point(70.0, 7.0), Point(0.0, 0.0)])
-  expect field?.marks == [Mark(10, 1), Mark(50, 5), Mark(100, 2)]
+  expect field?.marks == [Mark(10, 0), Mark(10.7, 1.1), Mark(50, 5), Mark(100, 2)]
 }
 
 test "a stroke keeps its corner, and leaves the ground beyond it alone" {
@@ -13,7 +18,7 @@ test "a stroke keeps its corner, and leaves the ground beyond it alone" {
 
 test "going back over a stroke corrects it" {
   stroke = [Point(10.0, 9.0), Point(50.0, 9.0), Point(50.0, 1.0), Point(10.0, 1.0)]
-  expect redrawn(bank(), stroke)?.marks == [Mark(10, 1), Mark(50, 1), Mark(100, 2)]
+  expect redrawn(bank(), stroke)?.marks == [Mark(10, 0), Mark(10.7, 1), Mark(50, 1), Mark(100, 2)]
 }
 
 test "a click, or a stroke beyond the audience, draws nothing" {
@@ -30,7 +35,7 @@ test "a scribble is cut down to the marks that a field can hold" {
 test "no stroke moves the fence, or the ends of the audience" (field: Field, marks: List<Mark>) {
   after = redrawn(field, marks.map(mark => mark.point())) else field
   expect after.fence() == field.fence()
-  expect after.barrier().distance == field.barrier().distance
+  expect after.barrier() == field.barrier()
   expect after.back().distance == field.back().distance
 }
 

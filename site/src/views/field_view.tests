@@ -41,7 +41,7 @@ test "a stroke across the crowd becomes its slope" {
   tab.pointer_down()
   for x in [200.0, 450.0] { tab.point_at(css("#field"), x, 242.6) }
   tab.pointer_up()
-  expect ground(tab) == "126.2,242.6 382.9,242.6 703.8,242.6"
+  expect ground(tab) == "126.2,277.2 130.7,242.6 382.9,242.6 703.8,242.6"
 }
 
 test "a click in the sky, or beside a mark, changes nothing" {
