@@ -80,6 +80,42 @@ test "the hook and the frame take their entries, and a shorter frame brings the 
   expect saved(tab).rig.hook_height == 8
 }
 
+test "zeros at the end of the decimals make no difference, and those of a whole number do" {
+  (topic, field, text, shown) = each(
+    ("Rigging", "Hook height (m)", "6.50", "6.5"),
+    ("Rigging", "Hook height (m)", "6,500", "6.5"),
+    ("Rigging", "Hook height (m)", "20", "20.0"),
+    ("Rigging", "Holes", "30.0", "30"),
+    ("Field", "Fence limit (dB)", "85.00", "85.0"),
+    ("Field", "Gain (dB)", "-.50", "-0.5"),
+    ("Field", "Back height", ".00", "0.0"),
+  )
+
+  tab = open_sample()
+  tab.click(topic)
+  enter(tab, field, text)
+  expect tab.value(field) == shown and tab.count(css(".toast")) == 0
+  expect not tab.is_disabled("Undo")
+}
+
+test "a number that's too fine is turned down, with the decimals that its field takes" {
+  (field, text, reason) = each(
+    ("Hook height (m)", "6.55", "Hook height (m): Use one decimal at most."),
+    ("Hook height (m)", "6,050", "Hook height (m): Use one decimal at most."),
+    ("Lowest hook height (m)", "6.501", "Lowest hook height (m): Use one decimal at most."),
+    ("Holes", "30.50", "Holes: Use a whole number, with no decimals."),
+    ("Pin angles", "3.256", "A pin is an angle from 0 to 20°, with two decimals at most."),
+    ("Hook height (m)", "6.5.0", "Hook height (m): Write a number like 10.0."),
+    ("Hook height (m)", "60.00", "Hook height (m): Enter a height from 2 to 40 m."),
+  )
+
+  tab = open_sample()
+  tab.click("Rigging")
+  shown = tab.value(field)
+  enter(tab, field, text)
+  expect tab.is_visible(reason) and tab.value(field) == shown and tab.is_disabled("Undo")
+}
+
 const range_fields = ["Lowest hook height (m)", "Highest hook height (m)"]
 const level_fields = ["Wanted level (dB)", "Highest gain (dB)"]
 
