@@ -116,6 +116,32 @@ test "a number that's too fine is turned down, with the decimals that its field 
   expect tab.is_visible(reason) and tab.value(field) == shown and tab.is_disabled("Undo")
 }
 
+// Each field is given its own number again, padded and then too fine. The count sees to it that a
+// field that's added later is listed here.
+test "every field for a number ignores zeros at the end, and says when a number is too fine" {
+  set_time_limit(2m)
+  sizes = "Spread (°)|Height (cm)|Depth (cm)|Weight (kg)|Level at 1 m (dB)"
+  frame = "Hook height (m)|Holes|Hole spacing (cm)|Frame weight (kg)|{range_fields.join("|")}"
+  marks = ["Barrier", "Point 1", "Back", "Fence"].map(it => "{it} distance|{it} height").join("|")
+  levels = "Fence limit (dB)|Gain (dB)|{level_fields.join("|")}|{marks}"
+  (topic, labels) = each(("Cabinets", copy sizes), ("Rigging", frame), ("Field", levels))
+
+  hook_range = HookRange { lowest: 7.5, highest: 20 }
+  plan = Plan { ..plain_plan([]), wanted_level: 100, highest_gain: -0.5, hook_range }
+  tab = open_plan(plan)
+  tab.click(topic)
+  expect tab.count(css("input[inputmode=decimal]")) == labels.split('|').list().size
+  for label in labels.split('|') {
+    shown = tab.value(label)
+    padded: Text = if shown.has('.') { "{shown}0" } else { "{shown}.0" }
+    for text in [copy padded, padded.replace(".", ",") + "0".repeat(30)] { enter(tab, label, text) }
+    expect tab.count(css(".toast")) == 0
+    enter(tab, label, padded + "1")
+    expect tab.has_text(css(".toast"), "decimal") and saved(tab) == plan
+    tab.click("Dismiss")
+  }
+}
+
 const range_fields = ["Lowest hook height (m)", "Highest hook height (m)"]
 const level_fields = ["Wanted level (dB)", "Highest gain (dB)"]
 
