@@ -217,6 +217,8 @@ assumptions, and nothing has been compared with measurements of real loudspeaker
   file's name can't have. The plan inside keeps its whole name. The browser may add a number if that
   file is there already. The message that names the file stays until it's dismissed.
 - A comma in a number is a decimal point, so 7,5 is one pin. To type several, put spaces between.
+- Zeros at the end of the decimals make no difference, so 6,500 is 6.5, and 2,000 is 2. A number
+  that's too fine for its field is refused, and never rounded.
 - Clicking a button enters what you were typing first, as Enter would.
 
 ## The code

@@ -8,7 +8,7 @@ pub const max_marks = 24
 // Loudness is estimated this many meters above the ground, in the field and at the fence.
 pub const ear_height = 1.7
 
-pub type Distance = Tenths where 1 <= it <= 2000, "Enter a distance from 1 to 2,000 m."
+pub type Distance = Tenths where 1 <= it <= 2000, "Enter a distance from 1 to 2000 m."
 pub type Height = Tenths where -50 <= it <= 100, "Enter a height from -50 to 100 m."
 
 // A place on the ground. Its distance is from the spot below the hook, and its height is from the

@@ -43,11 +43,51 @@ pub view OptionalEntry<T: Fields + Shown + Owned + Copy>(
 }
 
 fn read_or_warn<T: Fields + Shown + Owned + Copy>(label: Str, text: Str, example: T) -> T? {
+  number = without_end_zeros(text.trim().replace(",", "."))
   var form = Map<Text, Text>()
-  form["amount"] = text.trim().replace(",", ".")
+  form["amount"] = number
   if fields.read<Typed<T>>(form) is some(typed) { return typed.amount }
-  problem = try fields.inspect<Typed<T>>(form).last()?.problem
-  advice = if problem is :breaks(_) { "{problem}" } else { "Write a number like {example}." }
+
+  field = try fields.inspect<Typed<T>>(form).last()
+  problem = try field.problem
+  places = if field.kind is :decimal(count) { count } else { 0 }
+  advice: Text = if problem is :breaks(_) {
+    "{problem}"
+  } else if (decimals_of(number) else "").size > places {
+    "Use {most_decimals(places)}."
+  } else {
+    "Write a number like {example}."
+  }
+
   toasts.show("{label}: {advice}", kind: :warning)
   none
 }
+
+fn most_decimals(places: Int) -> Text {
+  match places {
+    0 => "a whole number, with no decimals"
+    1 => "one decimal at most"
+    else => "{places} decimals at most"
+  }
+}
+
+// The digits after the point. It's none unless the text is a number that ends with them.
+fn decimals_of(text: Str) -> Str? {
+  decimals = try text.cut('.').1
+  if text.to_float() is not none and decimals.bytes.all(c => c.is_digit()) {
+    decimals
+  } else {
+    none
+  }
+}
+
+fn without_end_zeros(text: Str) -> Text {
+  decimals = (decimals_of(text) else return text).trim_end_chars(ascii_set("0"))
+  whole = text.cut('.').0
+  if not decimals.is_empty() { return "{whole}.{decimals}" }
+  if whole is "" | "-" | "+" { "0" } else { whole }
+}
+
+expect ["20", "20.", "20.0", "-.00", "-0.50", "6.050", "1.5e10", "6.5.0", "."].map(
+  without_end_zeros
+) == ["20", "20", "20", "0", "-0.5", "6.05", "1.5e10", "6.5.0", "."]

@@ -113,7 +113,7 @@ fn options_for(typed: Str) -> List<Option> {
 // Returns what to tell the person, if anything.
 fn choose_pins(chosen: [Option]) -> Text? {
   pins = read_pins(chosen.map(it => it.value).join(" "))
-    else return "A pin is an angle from 0 to 20°, such as 2 or 0.25."
+    else return "A pin is an angle from 0 to 20°, with two decimals at most."
   if pins.is_empty() or pins.size > max_pins { return "Keep from 1 to {max_pins} pins." }
 
   moved = desk.plan.rig.chain.hinges.count(hinge => not pins.has(hinge))

@@ -241,7 +241,7 @@ test "typing a pin that's already there adds no other" {
 }
 
 test "a comma in a pin is a decimal point, as it is in every other field" {
-  expect pins_after_typing("7,5") == [0, 1, 2, 5, 7.5, 10, 20]
+  expect pins_after_typing(each("7,5", "7,500", "7.5000")) == [0, 1, 2, 5, 7.5, 10, 20]
 }
 
 test "several pins can be typed at once" {
