@@ -1,4 +1,4 @@
-import test_tabs { css, open_tab }
+import test_tabs { BrowserTab, css, open_tab }
 import ../pages { corners, drawn, figures, lean, open_plan, open_sample, pinned, pull, saved }
 import ../rules/samples { mixed_plan, plain_plan }
 
@@ -75,6 +75,43 @@ test "Escape drops a drag, even if the pointer goes on moving" {
   tab.point_at(css("html"), 5.0, 300.0)
   tab.pointer_up()
   expect pinned(tab) == "1° 2° 5°" and tab.is_disabled("Undo")
+}
+
+fn pull_after_typing(text: Str) -> BrowserTab {
+  tab = open_tab("/")
+  tab.click("Rigging")
+  tab.type("Hook height (m)", text)
+  pull(tab, "Hinge above cabinet 6", -28.0)
+  tab
+}
+
+fn height_and_hinge(tab: BrowserTab) -> Text {
+  "{tab.value("Hook height (m)")} m, {pinned(tab).words().list()[4]}"
+}
+
+test "a press enters what's typed, and the drag is then a step of its own" {
+  tab = pull_after_typing("11")
+  tab.pointer_up()
+  expect height_and_hinge(tab) == "11.0 m, 5°"
+  for shown in ["11.0 m, 3°", "10.0 m, 3°"] {
+    tab.press("ctrl+z")
+    expect height_and_hinge(tab) == shown
+  }
+}
+
+test "the drag works even if what's typed is refused" {
+  tab = pull_after_typing("abc")
+  tab.pointer_up()
+  expect height_and_hinge(tab) == "10.0 m, 5°"
+  expect tab.is_visible("Hook height (m): Write a number like 10.0.")
+}
+
+test "Escape drops the drag, and not what was typed before it" {
+  tab = pull_after_typing("11")
+  expect height_and_hinge(tab) == "11.0 m, 5°"
+  tab.press("escape")
+  tab.pointer_up()
+  expect height_and_hinge(tab) == "11.0 m, 3°" and saved(tab).rig.hook_height == 11
 }
 
 test "a change in another tab shows here, and can't be undone from here" {

@@ -137,3 +137,16 @@ test "nothing is said of the hook for a barrier that's dragged along, or for ano
   for _ in 0..2 { tab.click("Undo") }
   expect news(tab) == ["Opened “Test”. Undo brings back the plan that you had."]
 }
+
+// With the hook at 11 m, y is 298 − 15.75 × (the height + 1.32).
+test "the first stroke after typing is drawn, as a step of its own" {
+  tab = open_tab("/")
+  tab.click("Rigging")
+  tab.type("Hook height (m)", "11")
+  hold(tab, (97.0, 253.6), (470.5, 206.3))
+  tab.pointer_up()
+  expect saved(tab).rig.hook_height == 11
+  expect saved(tab).field.marks[..3] == [Mark(6, 0), Mark(7.1, 1.6), Mark(70, 4.5)]
+  tab.click("Undo")
+  expect saved(tab).rig.hook_height == 11 and saved(tab).field.back() == Mark(70, 3)
+}
