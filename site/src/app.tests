@@ -213,6 +213,70 @@ test "a click does the same with a field half typed as it does once that's enter
     == after_click(topic, field, text, control, is_touch, true)
 }
 
+// Types in a field and then drags, and returns the plan after that and after each of two steps
+// back. A part is pressed where it's seen. A stroke starts at one place on the screen, whatever has
+// moved.
+fn after_drag(
+  typing: (Str, Str, Str),
+  part: Str,
+  is_touch: Bool,
+  enters_first: Bool,
+) -> List<Plan> {
+  (topic, field, text) = typing
+  tab = open_sample()
+  tab.click(topic)
+  tab.type(field, text)
+  drawing = tab.bounding_box(css("#field"))
+  if enters_first { tab.press("tab") }
+  box = if part == "#field" { drawing } else { tab.bounding_box(css(part)) }
+  (x, y) = (box.x + box.width / 2.0, box.y + box.height / 2.0)
+  page = css("html")
+  if is_touch { tab.finger_down(page, x, y) } else { tab.point_at(page, x, y) }
+  if not is_touch { tab.pointer_down() }
+  for step in [28.0, 56.0] {
+    if is_touch { tab.finger_move(page, x - step, y) } else { tab.point_at(page, x - step, y) }
+  }
+
+  if is_touch { tab.finger_up() } else { tab.pointer_up() }
+  var plans: List<Plan> = [saved(tab)]
+  for _ in 0..2 {
+    tab.press_in("Hook", "ctrl+z")
+    plans.push(saved(tab))
+  }
+
+  tab.close()
+  plans
+}
+
+// A low hook brings a warning that pushes the field down, and a high one redraws it to a new scale.
+test "a drag does the same with a field half typed as it does once that's entered" {
+  set_time_limit(2m)
+  (cabinet, back) = ("[aria-label='Hinge above cabinet 3'] polygon", ".mark:nth-last-child(2) .dot")
+  (typing, part) = each(
+    (("Rigging", "Hook height (m)", "3"), "#field"),
+    (("Rigging", "Hook height (m)", "3"), back),
+    (("Rigging", "Hook height (m)", "30"), "#field"),
+    (("Rigging", "Hook height (m)", "30"), back),
+    (("Rigging", "Pin angles", "3"), cabinet),
+    (("Rigging", "Holes", "9"), "#chain .hook"),
+    (("Field", "Fence distance", "60"), back),
+    (("Cabinets", "Name of this hang", "Friday"), "#chain .knob"),
+  )
+
+  is_touch = each(false, true)
+  plans = after_drag(typing, part, is_touch, false)
+  expect plans == after_drag(typing, part, is_touch, true)
+  expect plans[0] != plans[1] and plans[1] != plans[2]
+}
+
+test "a finger on an empty part of the chain's drawing enters what's typed too" {
+  tab = open_sample()
+  tab.click("Rigging")
+  tab.type("Hook height (m)", "11")
+  tab.finger_down(css("#chain"), 5.0, 5.0)
+  expect saved(tab).rig.hook_height == 11
+}
+
 test "the checkbox's label isn't missed either, when a warning moves it" {
   tab = open_sample()
   tab.click("Rigging")
