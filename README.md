@@ -219,7 +219,8 @@ assumptions, and nothing has been compared with measurements of real loudspeaker
 - A comma in a number is a decimal point, so 7,5 is one pin. To type several, put spaces between.
 - Zeros at the end of the decimals make no difference, so 6,500 is 6.5, and 2,000 is 2. A number
   that's too fine for its field is refused, and never rounded.
-- Clicking a button enters what you were typing first, as Enter would.
+- Clicking a button enters what you were typing first, as Enter would. So does a press on either
+  drawing, and the drag that follows is a second step for Undo. Escape drops only the drag.
 
 ## The code
 

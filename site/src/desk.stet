@@ -2,6 +2,7 @@
 import storage
 import extra/undo
 import widgets/toasts
+import ./typing
 import ./rules/coverage { Coverage }
 import ./rules/examples { Example }
 import ./rules/hang { Hang }
@@ -106,8 +107,10 @@ fn save(next: Plan) {
   if next != @saved { @store.set(next) }
 }
 
-// Returns false for any button but the main one, and for a second finger.
+// Returns false for any button but the main one, and for a second finger. What's being typed is
+// entered first, since that change would otherwise end the drag.
 pub fn begin_drag(event: PointerEvent) -> Bool {
+  await typing.enter()
   if event.button != 0 or (@drag is not none and not is_dragging(event)) { return false }
   @drag = Drag { pointer: event.id, draft: @saved }
   true

@@ -4,6 +4,7 @@ import ../desk
 import ../drawing/close_up
 import ../rules/hang { Cabinet }
 import ../rules/rig { Rig }
+import ../typing
 import ../words
 
 const pixels_per_step = 14.0
@@ -33,7 +34,7 @@ fn pick(part: Part) {
 }
 
 fn grab(part: Part, event: PointerEvent) {
-  if not desk.begin_drag(event) { return }
+  if not await desk.begin_drag(event) { return }
   pick(part)
   @grip = Grip { part, start_x: event.client_x }
 }
@@ -56,6 +57,7 @@ pub view ChainView() {
       viewBox="0 0 {close_up.width} {close_up.height}"
       role="group"
       aria-label="The chain from the side"
+      on.pointerdown={await typing.enter()}
     >
       <hardware.Aims/>
       <Hook/>
@@ -74,7 +76,7 @@ view Handle(part: Part, children: view(), ...g) {
     role="slider"
     tabindex="0"
     on.focus={pick(part)}
-    on.pointerdown={grab(part, event)}
+    on.pointerdown={await grab(part, event)}
     on.pointermove={follow(event)}
     on.pointerup={desk.end_drag(event)}
     on.pointercancel={desk.cancel_drag()}

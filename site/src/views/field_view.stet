@@ -1,4 +1,5 @@
 // The side view of the field, where the slope is drawn and its marks are dragged.
+import page
 import ./scenery
 import ./sound_map
 import ./stage
@@ -28,9 +29,14 @@ fn mark_near(place: Point) -> Size? {
 }
 
 fn press(event: PointerEvent) {
-  if not desk.begin_drag(event) { return }
-  place = stage.place_of(event)
-  @gesture = match mark_near(place) {
+  // Entering what's being typed can move the drawing and its marks. So the mark is the one that was
+  // seen under the pointer, and the gesture starts from where the pointer is afterward.
+  seen = mark_near(stage.place_of(event))
+  if not await desk.begin_drag(event) { return }
+  box = page.rect("#field") else panic("the field is always drawn")
+  place =
+    stage.place_of(PointerEvent { ..event, x: event.client_x - box.x, y: event.client_y - box.y })
+  @gesture = match seen {
     some(index) => :moving(index, place)
     none => :drawing([stage.plot.point_at(place)])
   }
@@ -66,7 +72,7 @@ pub view FieldView() {
       viewBox="0 0 {stage.size.x} {stage.size.y}"
       role="img"
       aria-label="The field from the side"
-      on.pointerdown={press(event)}
+      on.pointerdown={await press(event)}
       on.pointermove={follow(event)}
       on.pointerup={desk.end_drag(event)}
       on.pointercancel={desk.cancel_drag()}

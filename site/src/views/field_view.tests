@@ -143,10 +143,10 @@ test "the first stroke after typing is drawn, as a step of its own" {
   tab = open_tab("/")
   tab.click("Rigging")
   tab.type("Hook height (m)", "11")
-  hold(tab, (97.0, 253.6), (470.5, 206.3))
+  hold(tab, (97.0, 254.0), (470.5, 206.3))
   tab.pointer_up()
   expect saved(tab).rig.hook_height == 11
-  expect saved(tab).field.marks[..3] == [Mark(6, 0), Mark(7.1, 1.6), Mark(70, 4.5)]
+  expect saved(tab).field.marks[..3] == [Mark(6, 0), Mark(7.1, 1.5), Mark(70, 4.5)]
   tab.click("Undo")
   expect saved(tab).rig.hook_height == 11 and saved(tab).field.back() == Mark(70, 3)
 }
