@@ -15,9 +15,9 @@ written in Stet, whose pages are experimental. It has been tried only in Chromiu
 1. **A proposal has to be a hang that a crew would fly.** Besides being more even and keeping the
    fence limit, it may cost the crowd at most 3.0 dB on average, unless there's a wanted level. It
    has to leave the lowest corner at least 2.5 m above the ground below the hook, or no lower than
-   it is now. An offer that's still under 2.5 m says so. No cabinet may *aim backward*, which is more
-   than 90.0° down or up as the sheet shows it, even if one of yours does. Changes by hand are free,
-   with warnings on the page and the sheet, which name the first cabinet that aims backward.
+   it is now. An offer that's still under 2.5 m says so. No cabinet may *aim backward*, which is
+   more than 90.0° down or up as the sheet shows it, even if one of yours does. Changes by hand are
+   free, with warnings. The page and the sheet name the first cabinet that aims backward.
 2. **The fence is one point, 1.7 m up, with no margin.** Proposals often end right at the limit, and
    the level half a meter higher or lower can be about 0.7 dB more. To leave a margin, enter a lower
    limit.
@@ -106,8 +106,8 @@ Two things are only tested for every rule below:
 
 - *Proved:* Whatever the stroke, the field that it gives has the same barrier, and the same ground
   below the hook.
-- *Only tested:* That the ground follows the stroke, that the rest of the plan stays, and the message
-  when you move the barrier yourself.
+- *Only tested:* That the ground follows the stroke, that the rest of the plan stays, and the
+  message when you move the barrier yourself.
 
 **A proposal is used only if it's more even and keeps every limit.**
 
@@ -120,9 +120,9 @@ Two things are only tested for every rule below:
   - With a wanted level, it gives just that, at no more than the highest gain. Without one, it keeps
     the gain, and costs the crowd at most 3.0 dB on average.
   - It leaves the hook within its range, or at its height if there's no range.
-- *Only tested:* That the search finds good proposals, that only one which keeps those rules is
-  offered, and that the hole stays when "May change the hole" is unticked. So is that the rule on
-  aims rounds as the sheet does, and the warning for your own angles.
+- *Only tested:* That the search finds good proposals, and that the hole stays when "May change the
+  hole" is unticked. Also that the page offers only a proposal that keeps those rules, that the rule
+  rounds an aim as the sheet does, and that your own angles get their warning.
 
 **If the search finds nothing for a wanted level, the page suggests a gain or a lower level.**
 
@@ -225,8 +225,8 @@ assumptions, and nothing has been compared with measurements of real loudspeaker
 ## The code
 
 In site/src, rules/ has the hardware, the physics and the claims, with no vars or views. desk.stet,
-adviser.stet and opener.stet hold the state, drawing/ lays out the pictures, and views/ and
-settings/ draw them.
+adviser.stet and opener.stet hold the state, and typing.stet enters a field before a drag. drawing/
+lays out the pictures, and views/ and settings/ draw them.
 
 It uses Stet's look, data_table, undo, icons, dialog, toasts, tabs, menus, tooltips, shortcuts and
 MultiSelect. These parts were left out:

@@ -141,7 +141,7 @@ pub spec fn is_improvement(after: Plan, before: Plan) -> Bool {
     and faces_the_field(after)
 }
 
-// The sheet shows anything up to 90.05° as 90.0°, since that float is a shade under its name.
+// The sheet rounds to a tenth of a degree, and still shows 90.05° as 90.0°.
 spec fn faces_the_field(plan: Plan) -> Bool {
   every cabinet in Hang.of(plan.rig).cabinets { -90.05 <= cabinet.aim.to_degrees() <= 90.05 }
 }

@@ -101,6 +101,9 @@ test "after saving to open another, the page names the file to check, until that
       + "Check that it's there, since Undo brings your plan back only until a reload."
   )
 
+  tab.set_printing(true)
+  expect not tab.is_visible(css(".toast"))
+  tab.set_printing(false)
   tab.click("Dismiss")
   expect tab.count(css(".toast")) == 0
 }
