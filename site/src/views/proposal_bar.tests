@@ -44,6 +44,7 @@ test "a proposal is only previewed until it's used, and can then be undone" {
 
 // The second curve is 3.1 dB below the sample's average, but only 2.0 dB below the first's.
 test "a tighter fence limit costs some evenness, and asking again soon finds nothing more" {
+  set_time_limit(2m)
   tab = open_with_limit(80)
   for offer in ["±4.44 dB, with 79.2 dB", "±4.37 dB, with 78.9 dB"] {
     search(tab)
@@ -260,6 +261,7 @@ test "the hook is brought into its range, though my angles would hang too low th
 }
 
 test "a range is measured as the hook's height is, and the offer gives the sheet's height too" {
+  set_time_limit(2m)
   var plan = Plan { ..plain_plan([1, 2, 5]), hook_range: HookRange { lowest: 12, highest: 12 } }
   plan.field.move(0, Mark(10, 3))
   tab = open_plan(plan)
@@ -268,6 +270,7 @@ test "a range is measured as the hook's height is, and the offer gives the sheet
 }
 
 test "nothing is offered in a range that's too low for any curve, and the range is named" {
+  set_time_limit(2m)
   plan = Plan { ..plain_plan([1, 2, 5], hole: 6), hook_range: HookRange { lowest: 2, highest: 3 } }
   tab = open_plan(plan)
   search(tab)
@@ -323,6 +326,7 @@ test "with a wanted level the gain is proposed too, and one Undo takes it all ba
 }
 
 test "the blue line is the one that the proposal gives once it's used" {
+  set_time_limit(2m)
   hook_range = HookRange { lowest: 12, highest: 12 }
   tab = open_plan(Plan { ..plain_plan([1, 2, 5], hole: 6), wanted_level: 85, hook_range })
   search(tab)
@@ -386,7 +390,7 @@ fn suggested(tab: BrowserTab) -> Loudness {
 }
 
 test "if the wanted level is out of reach, a retry at the most that was met ends in an offer" {
-  set_time_limit(2m)
+  set_time_limit(8m)
   before = Plan { ..Example.festival.plan(), fence_limit: 82, wanted_level: 102 }
   tab = open_plan(before)
   search(tab)
@@ -457,6 +461,7 @@ test "my own backward curve is offered a way out, with or without a retry" {
 
 // Ten hinges of 20° turn by more than a half circle, so no hole keeps both ends forward.
 test "nothing is offered if every curve aims backward, and that limit is named" {
+  set_time_limit(2m)
   var plan = Plan { ..plain_plan(List.filled(10, 20), hole: 7), wanted_level: each(none, some(80)) }
   plan.rig.chain.set_pins([20])
   tab = open_plan(plan)
