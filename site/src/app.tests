@@ -3,7 +3,7 @@ import test_tabs { css, open_blank_tab, open_tab, wait }
 import ./pages { figures, open_plan, open_sample, pinned, pull, saved }
 import ./rules/plan { Plan }
 import ./rules/rig { Loudness }
-import ./rules/samples { plain_plan }
+import ./rules/samples { plain_plan, sample_plan }
 
 with test_tabs
 
@@ -15,7 +15,7 @@ test "the figures match the reference" {
 }
 
 test "the fence is over its limit only once it's above it" {
-  plan = plain_plan([1, 2, 5], hole: 6)
+  plan = sample_plan()
   within = open_plan(Plan { ..plan, fence_limit: 78.6 })
   expect within.is_visible("Just within the limit") and within.count(css(".fence.over")) == 0
   over = open_plan(Plan { ..plan, fence_limit: 78.5 })
@@ -30,7 +30,7 @@ test "the average says how far it is from the wanted level" {
     (none, ""),
   )
 
-  tab = open_plan(Plan { ..plain_plan([1, 2, 5], hole: 6), wanted_level })
+  tab = open_plan(Plan { ..sample_plan(), wanted_level })
   expect tab.texts(css(".figures .wanted")).join("") == words
 }
 
@@ -93,7 +93,7 @@ test "a reload asks first while a field has typing that isn't in the plan yet" {
   if ending != "" { tab.press(ending) }
   tab.reload()
   expect tab.browser_messages().has("Leave site?") == (ending == "")
-  expect (saved(tab) == plain_plan([1, 2, 5], hole: 6)) == (ending == "")
+  expect (saved(tab) == sample_plan()) == (ending == "")
 }
 
 test "the chain still bends when the browser has no room to save it" {

@@ -3,7 +3,7 @@ import json
 import test_tabs { BrowserTab, css, open_tab }
 import ./rules/plan { Plan }
 import ./rules/point { Point }
-import ./rules/samples { plain_plan }
+import ./rules/samples { sample_plan }
 
 pub fn open_plan(plan: Plan) -> BrowserTab {
   tab = open_tab("/")
@@ -11,8 +11,7 @@ pub fn open_plan(plan: Plan) -> BrowserTab {
   tab
 }
 
-// The figures for this plan come from `python3 reference/model.py 6 1 2 5`.
-pub fn open_sample() -> BrowserTab { open_plan(plain_plan([1, 2, 5], hole: 6)) }
+pub fn open_sample() -> BrowserTab { open_plan(sample_plan()) }
 
 pub fn figures(tab: BrowserTab) -> List<Text> { tab.texts(css(".figures .amount")) }
 

@@ -1,10 +1,10 @@
 import ./section
-import ../rules/samples { plain_plan }
+import ../rules/samples { plain_plan, sample_plan }
 
 expect shades(plain_plan([])) == [84, 87, 90, 93, 96, 99, 102, 105, 108]
 
 test "a contour runs through points that have its level" {
-  plan = plain_plan([1, 2, 5], hole: 6)
+  plan = sample_plan()
   sound = Sound.of(plan.rig)
   glow = Glow(sound, section.plot_for(plan, Point(780.0, 320.0)))
   in_field = glow.contour(96.0).filter(point => point.x > 10.0)

@@ -1,10 +1,10 @@
 import ./rig { Gain }
-import ./samples { AnyPlan, mixed_plan, plain_plan }
+import ./samples { AnyPlan, mixed_plan, plain_plan, sample_plan }
 import ./slow_estimate
 
 // These figures are from `python3 reference/model.py 6 1 2 5`.
 test "the coverage of a bank matches the reference" {
-  coverage = Coverage.of(plain_plan([1, 2, 5], hole: 6))
+  coverage = Coverage.of(sample_plan())
   levels = [0, 15, 30, 45, 60].map(i => coverage.listeners[i].level.to_fixed(3))
   expect levels == ["93.994", "101.617", "99.074", "91.111", "85.710"]
   expect mean(coverage.listeners.map(it => it.level)).to_fixed(3) == "95.633"

@@ -1,5 +1,6 @@
 import ./examples { Example }
 import ./rig { Loudness }
+import ./samples { j_at }
 
 // At a gain of 0.0, the Festival averages 99.4 dB, with 89.7 dB at the fence.
 fn festival(fence_limit: Loudness, wanted: Loudness, highest_gain: Gain = 0) -> Plan {
@@ -19,22 +20,15 @@ test "there's no gain to set if it's set already, or is under -60 dB" {
   expect gain_to_set(festival(88, 39.3)) is none
 }
 
-// Within a fence limit of 85 dB, this averages 97.0 dB. The Festival's own angles can give 94.7 dB.
-const curve_k = Proposal {
-  hinges: [0, 0, 0, 0, 0, 2, 3, 3, 7.5, 10, 10],
-  hole: 14,
-  hook_height: 10,
-  gain: -3.7,
-}
-
+// Within a fence limit of 85 dB, the Festival's own angles can give 94.7 dB.
 test "a level is suggested only if it's under the wanted one, and more than my angles can give" {
-  expect level_to_want(festival(85, 97.1), curve_k) == 97
-  expect level_to_want(festival(85, 97), curve_k) is none
-  expect level_to_want(festival(85, 102), Proposal { ..curve_k, gain: -5.9 }) == 94.8
-  expect level_to_want(festival(85, 102), Proposal { ..curve_k, gain: -6 }) is none
+  expect level_to_want(festival(85, 97.1), j_at(-3.7)) == 97
+  expect level_to_want(festival(85, 97), j_at(-3.7)) is none
+  expect level_to_want(festival(85, 102), j_at(-5.9)) == 94.8
+  expect level_to_want(festival(85, 102), j_at(-6)) is none
 }
 
 test "nor is one suggested for a hang that would break another rule there" {
-  expect level_to_want(festival(84.7, 102), curve_k) is none
-  expect level_to_want(festival(85, 102, highest_gain: -3.8), curve_k) is none
+  expect level_to_want(festival(84.7, 102), j_at(-3.7)) is none
+  expect level_to_want(festival(85, 102, highest_gain: -3.8), j_at(-3.7)) is none
 }

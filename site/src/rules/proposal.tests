@@ -3,7 +3,9 @@ import ./field { Height, Mark }
 import ./hang { Hang }
 import ./plan { HookRange }
 import ./rig { Loudness }
-import ./samples { curled_festival, low_rig, mixed_plan, pinning, plain_plan, small_rig }
+import ./samples {
+  curled_festival, j_at, low_rig, mixed_plan, pinning, plain_plan, sample_plan, small_rig, tried,
+}
 import ./slow_estimate
 
 // By the reference, this is ±8.34 dB, with 72.8 dB at the fence.
@@ -12,25 +14,45 @@ fn steep() -> Plan { plain_plan([2, 5, 10], hole: 7) }
 // This is ±5.25 dB, with 78.594 dB at the fence.
 const gentle = Proposal { hinges: [1, 2, 5], hole: 6, hook_height: 10, gain: 0 }
 
+fn wanting_97() -> Plan {
+  Plan { ..Example.festival.plan(), fence_limit: 85, wanted_level: 97 }
+}
+
+// The place of a pin among a plain rig's six, or of one of its first six holes.
+type Pick = Int where 0 <= it <= 5
+
+fn shown_average(plan: Plan) -> Tenths {
+  Tenths.read(slow_estimate.average(plan).to_fixed(1)) else panic("not a level")
+}
+
+// Checks that the plan becomes the proposal's if that's taken, and otherwise stays as it is.
+fn put_to_rule(proposal: Proposal, before: Plan) -> Verdict {
+  var plan = copy before
+  verdict = adopt(edit plan, proposal)
+  if verdict == :better {
+    expect plan == tried(proposal, before) and Proposal.of(plan) == proposal
+  } else {
+    expect plan == before
+  }
+
+  verdict
+}
+
 test "a more even proposal is adopted, even right at the limit" {
-  var plan = Plan { ..steep(), fence_limit: 78.6 }
-  expect adopt(edit plan, gentle) == :better
-  expect Proposal.of(plan) == gentle
+  expect put_to_rule(gentle, Plan { ..steep(), fence_limit: 78.6 }) == :better
 }
 
 test "a more even proposal is refused if it's a shade too loud" {
-  var plan = Plan { ..steep(), fence_limit: 78.5 }
-  expect adopt(edit plan, gentle) == :too_loud
-  expect plan.rig == steep().rig
+  expect put_to_rule(gentle, Plan { ..steep(), fence_limit: 78.5 }) == :too_loud
 }
 
 test "a proposal that's only as even, or less, is refused" {
   expect Proposal.of(steep()).verdict(steep()) == :no_more_even
-  expect Proposal.of(steep()).verdict(plain_plan([1, 2, 5], hole: 6)) == :no_more_even
+  expect Proposal.of(steep()).verdict(sample_plan()) == :no_more_even
 }
 
 test "a less even proposal is refused, even if it would bring the fence within its limit" {
-  too_loud = Plan { ..plain_plan([1, 2, 5], hole: 6), fence_limit: 75 }
+  too_loud = Plan { ..sample_plan(), fence_limit: 75 }
   expect Proposal.of(steep()).verdict(too_loud) == :no_more_even
 }
 
@@ -43,10 +65,8 @@ test "a proposal for other hardware doesn't fit" {
 // Unrounded, these cost 2.997 dB and 3.097 dB.
 test "a proposal may cost the crowd 3.0 dB on average, and no more" {
   before = Plan { ..small_rig(), fence_limit: 100 }
-  var plan = copy before
-  expect adopt(edit plan, pinning(before, [2, 2, 4], 9)) == :too_quiet and plan == before
-  expect adopt(edit plan, pinning(before, [2, 2, 5], 9)) == :better
-  expect Proposal.of(plan) == pinning(before, [2, 2, 5], 9)
+  expect put_to_rule(pinning(before, [2, 2, 4], 9), before) == :too_quiet
+  expect put_to_rule(pinning(before, [2, 2, 5], 9), before) == :better
 }
 
 // The claims go by the rounded figures of the same estimate that the code uses. This judges what's
@@ -56,22 +76,17 @@ test "nobody is worse off for a proposal, by the slow estimate" (pins: [Pick; 4]
   var before = mixed_plan()
   before.rig.frame.hole = 7
   proposal = pinning(before, pins.map(i => before.rig.chain.pins[i]), hole + 1)
-  tried = proposal.tried_on(before) else panic("the proposal doesn't fit")
-  fence = slow_estimate.fence_level(tried)
-  gained = slow_estimate.unevenness(before) - slow_estimate.unevenness(tried)
-  is_loud_enough = shown_average(before) - shown_average(tried) <= 3
+  after = tried(proposal, before)
+  fence = slow_estimate.fence_level(after)
+  gained = slow_estimate.unevenness(before) - slow_estimate.unevenness(after)
+  is_loud_enough = shown_average(before) - shown_average(after) <= 3
   for tenths in [(fence * 10.0).floor(), (fence * 10.0).ceil()] {
     before.fence_limit = Tenths.units(tenths.to_int_clamped())
-    var plan = copy before
-    _ = adopt(edit plan, proposal)
     is_within = fence <= F64(before.fence_limit) and is_loud_enough
-    if plan != before { expect is_within and gained > 0.0 }
-    if is_within and gained > 0.01 { expect Proposal.of(plan) == proposal }
+    is_taken = put_to_rule(proposal, before) == :better
+    if is_taken { expect is_within and gained > 0.0 }
+    if is_within and gained > 0.01 { expect is_taken }
   }
-}
-
-fn shown_average(plan: Plan) -> Tenths {
-  Tenths.read(slow_estimate.average(plan).to_fixed(1)) else panic("not a level")
 }
 
 // Some of these curves cost a shade over 3 dB, and 3.0 dB as the averages are shown.
@@ -83,14 +98,13 @@ test "the crowd never loses over 3.0 dB to a proposal, by the slow estimate" {
   for hole in 1..=32 {
     for upper in before.rig.chain.pins {
       proposal = pinning(before, [upper, 3, 5], hole)
-      tried = proposal.tried_on(before) else panic("the proposal doesn't fit")
-      var plan = copy before
-      _ = adopt(edit plan, proposal)
-      if average - shown_average(tried) > 3 {
-        expect plan == before
-      } else if slow_estimate.unevenness(tried) < unevenness - 0.01 {
-        expect plan == tried
-        if slow_estimate.average(before) - slow_estimate.average(tried) > 3.0 {
+      after = tried(proposal, before)
+      is_taken = put_to_rule(proposal, before) == :better
+      if average - shown_average(after) > 3 {
+        expect not is_taken
+      } else if slow_estimate.unevenness(after) < unevenness - 0.01 {
+        expect is_taken
+        if slow_estimate.average(before) - slow_estimate.average(after) > 3.0 {
           has_met_a_shade_over = true
         }
       }
@@ -116,58 +130,37 @@ test "a proposal is refused for its height just when it comes down under 2.5 m" 
   for tenths in 40..=50 {
     before.rig.hook_height = ground + Tenths.units(tenths)
     proposal = pinning(before, to.map(i => before.rig.chain.pins[i]), hole + 1)
-    tried = proposal.tried_on(before) else panic("the proposal doesn't fit")
-    (was, would_be) = (Coverage.of(before), Coverage.of(tried))
+    after = tried(proposal, before)
+    (was, would_be) = (Coverage.of(before), Coverage.of(after))
     sounds_right = would_be.unevenness < was.unevenness
       and would_be.fence <= before.fence_limit
       and would_be.average >= was.average - 3
-    lowest = Hang.of(tried.rig).lowest()
+    lowest = Hang.of(after.rig).lowest()
     comes_down = lowest < F64(ground) + 2.5 and lowest < Hang.of(before.rig).lowest()
-    var plan = copy before
-    _ = adopt(edit plan, proposal)
-    expect plan == if sounds_right and not comes_down { tried } else { before }
+    expect (put_to_rule(proposal, before) == :better) == (sounds_right and not comes_down)
   }
 }
 
-fn wanting_97() -> Plan {
-  Plan { ..Example.festival.plan(), fence_limit: 85, wanted_level: 97 }
-}
-
-const curve_k = Proposal {
-  hinges: [0, 0, 0, 0, 0, 2, 3, 3, 7.5, 10, 10],
-  hole: 14,
-  hook_height: 10,
-  gain: -3.7,
-}
-
-// Checks that the plan becomes the proposal's if that's taken, and otherwise stays as it is.
-fn put_to_rule(proposal: Proposal, before: Plan) -> Verdict {
-  var plan = copy before
-  verdict = adopt(edit plan, proposal)
-  expect if verdict == :better { Proposal.of(plan) == proposal } else { plan == before }
-  verdict
-}
-
 test "with a wanted level, a proposal is taken only at just that level" {
-  coverage = Coverage.of(curve_k.tried_on(wanting_97()) else panic("the proposal doesn't fit"))
+  coverage = Coverage.of(tried(j_at(-3.7), wanting_97()))
   expect coverage.unevenness == 1.49 and coverage.average == 97 and coverage.fence == 84.8
-  expect put_to_rule(curve_k, wanting_97()) == :better
-  expect put_to_rule(Proposal { ..curve_k, gain: each(-3.8, -3.6) }, wanting_97()) == :off_level
+  expect put_to_rule(j_at(-3.7), wanting_97()) == :better
+  expect put_to_rule(j_at(each(-3.8, -3.6)), wanting_97()) == :off_level
 }
 
 test "the highest gain, the fence limit and the range can each be met exactly, but not passed" {
   plan = wanting_97()
-  expect put_to_rule(curve_k, Plan { ..plan, highest_gain: -3.7 }) == :better
-  expect put_to_rule(curve_k, Plan { ..plan, highest_gain: -3.8 }) == :gain_not_allowed
-  expect put_to_rule(curve_k, Plan { ..plan, fence_limit: 84.8 }) == :better
-  expect put_to_rule(curve_k, Plan { ..plan, fence_limit: 84.7 }) == :too_loud
+  expect put_to_rule(j_at(-3.7), Plan { ..plan, highest_gain: -3.7 }) == :better
+  expect put_to_rule(j_at(-3.7), Plan { ..plan, highest_gain: -3.8 }) == :gain_not_allowed
+  expect put_to_rule(j_at(-3.7), Plan { ..plan, fence_limit: 84.8 }) == :better
+  expect put_to_rule(j_at(-3.7), Plan { ..plan, fence_limit: 84.7 }) == :too_loud
   (hook_range, verdict) = each(
     (HookRange { lowest: 10, highest: 10 }, Verdict.better),
     (HookRange { lowest: 10.1, highest: 13 }, Verdict.height_not_allowed),
     (HookRange { lowest: 7, highest: 9.9 }, Verdict.height_not_allowed),
   )
 
-  expect put_to_rule(curve_k, Plan { ..plan, hook_range }) == verdict
+  expect put_to_rule(j_at(-3.7), Plan { ..plan, hook_range }) == verdict
 }
 
 test "a backward curve is refused even if my own is further back" {
@@ -178,14 +171,14 @@ test "a backward curve is refused even if my own is further back" {
 
 test "a wanted level takes the place of the 3.0 dB rule" {
   plan = Plan { ..wanting_97(), wanted_level: 90 }
-  expect put_to_rule(Proposal { ..curve_k, gain: -10.7 }, plan) == :better
+  expect put_to_rule(j_at(-10.7), plan) == :better
 }
 
 test "without a wanted level the gain stays, even above the highest" {
   var plan = Plan { ..wanting_97(), wanted_level: none }
-  expect put_to_rule(curve_k, plan) == :gain_not_allowed
+  expect put_to_rule(j_at(-3.7), plan) == :gain_not_allowed
   (plan.rig.gain, plan.highest_gain) = (-3.7, -10)
-  expect put_to_rule(curve_k, plan) == :better
+  expect put_to_rule(j_at(-3.7), plan) == :better
 }
 
 test "the hook stays at its height until both ends of its range are entered" {
@@ -201,7 +194,7 @@ test "the lowest corner and the fence are judged at the proposed height" {
   curled = pinning(plan, [0, 0.5, 0.5, 3, 10, 10, 10, 10, 10, 10, 10], 15)
   expect put_to_rule(Proposal { ..curled, hook_height: 6 }, plan) == :better
   expect put_to_rule(Proposal { ..curled, hook_height: 5.9 }, plan) == :too_low
-  plan.fence_limit = Coverage.of(curled.tried_on(plan) else panic("it doesn't fit")).fence
+  plan.fence_limit = Coverage.of(tried(curled, plan)).fence
   expect put_to_rule(curled, plan) == :better
   expect put_to_rule(Proposal { ..curled, hook_height: 8 }, plan) == :too_loud
 }
@@ -227,19 +220,17 @@ test "what's adopted gives just the wanted level, by the slow estimate" (
     gain,
   }
 
-  tried = proposal.tried_on(before) else panic("the proposal doesn't fit")
-  (average, fence) = (shown_average(tried), slow_estimate.fence_level(tried))
-  gained = slow_estimate.unevenness(before) - slow_estimate.unevenness(tried)
+  after = tried(proposal, before)
+  (average, fence) = (shown_average(after), slow_estimate.fence_level(after))
+  gained = slow_estimate.unevenness(before) - slow_estimate.unevenness(after)
   limit = Tenths.units((fence * 10.0).ceil().to_int_clamped())
   offsets: [(Tenths, Tenths); 4] = [(0, 0), (0.1, 0), (-0.1, 0), (0, -0.1)]
   for (level_off, limit_off) in offsets {
     before.wanted_level = Loudness.of(average + level_off) else continue
     before.fence_limit = Loudness.of(limit + limit_off) else continue
-    is_within = level_off == 0 and limit_off == 0 and Hang.of(tried.rig).lowest() >= 2.5
+    is_within = level_off == 0 and limit_off == 0 and Hang.of(after.rig).lowest() >= 2.5
     is_taken = put_to_rule(proposal, before) == :better
     if is_taken { expect is_within and gained > 0.0 }
     if is_within and gained > 0.01 { expect is_taken }
   }
 }
-
-type Pick = Int where 0 <= it <= 5

@@ -4,7 +4,7 @@ import ./examples { Example }
 import ./field { Field, Mark }
 import ./plan { Plan }
 import ./proposal { Proposal }
-import ./rig { Frame, Hole, HookHeight, Model, Rig }
+import ./rig { Frame, Gain, Hole, HookHeight, Model, Rig }
 
 // Each cabinet is 40 cm high and 60 cm deep. The frame is as deep, and hole 4 is its middle.
 pub fn plain_rig(hinges: [Angle], hole: Hole = 4) -> Rig {
@@ -25,6 +25,9 @@ pub fn bank() -> Field {
 pub fn plain_plan(hinges: [Angle], hole: Hole = 4) -> Plan {
   Plan { title: "Test", rig: plain_rig(hinges, hole: hole), field: bank(), fence_limit: 100 }
 }
+
+// Most tests start from this. Its figures come from `python3 reference/model.py 6 1 2 5`.
+pub fn sample_plan() -> Plan { plain_plan([1, 2, 5], hole: 6) }
 
 // The three types differ in every figure, and the top cabinet isn't of the first type. Its figures
 // come from `python3 reference/model.py baacb 5 1 2 10 5`.
@@ -80,9 +83,26 @@ pub fn curled_festival(hole: Hole) -> Plan {
   plan
 }
 
+// The Festival bent into a J, which is straight at the top and tight at the tail. It's ±1.49 dB,
+// and averages 100.7 dB with 88.5 dB at the fence.
+pub fn j_festival() -> Plan {
+  var plan = Example.festival.plan()
+  chain = plan.rig.chain
+  plan.rig.chain = Chain.of(chain.pins, chain.cabinets, [0, 0, 0, 0, 0, 2, 3, 3, 7.5, 10, 10])
+  plan.rig.frame.hole = 14
+  plan
+}
+
+// That J as a proposal. At a gain of -3.7 dB it averages 97.0 dB, with 84.8 dB at the fence.
+pub fn j_at(gain: Gain) -> Proposal { Proposal { ..Proposal.of(j_festival()), gain } }
+
 // A proposal that leaves the plan's hook height and gain as they are.
 pub fn pinning(plan: Plan, hinges: [Angle], hole: Int) -> Proposal {
   Proposal { ..Proposal.of(plan), hinges, hole }
+}
+
+pub fn tried(proposal: Proposal, plan: Plan) -> Plan {
+  proposal.tried_on(plan) else panic("the proposal doesn't fit")
 }
 
 // A generated Chain has only a few cabinets, since few long ones keep its claims by chance. A test

@@ -2,16 +2,12 @@ import ./examples { Example }
 import ./gain { level_to_want }
 import ./plan { HookRange }
 import ./rig { Gain, Loudness }
-import ./samples { AnyPlan, low_rig, pinning, plain_plan }
+import ./samples { AnyPlan, low_rig, pinning, plain_plan, tried }
 
 fn searched(plan: Plan, may_change_hole: Bool = true) -> Proposal {
   var search = Search(plan, may_change_hole)
   while not search.is_done() { search.advance() }
   search.proposal()
-}
-
-fn tried(proposal: Proposal, plan: Plan) -> Plan {
-  proposal.tried_on(plan) else panic("the proposal doesn't fit")
 }
 
 test "each example gets a better curve, which never straightens on the way down" {

@@ -1,18 +1,9 @@
 import test_tabs { BrowserTab, becomes_true, css, open_tab, wait }
 import ../pages { fact, figures, open_plan, pinned, saved }
-import ../rules/chain { Chain }
 import ../rules/examples { Example }
-import ../rules/plan { Plan }
+import ../rules/samples { j_festival }
 
 with test_tabs
-
-fn curve_k() -> Plan {
-  var plan = Example.festival.plan()
-  chain = plan.rig.chain
-  plan.rig.chain = Chain.of(chain.pins, chain.cabinets, [0, 0, 0, 0, 0, 2, 3, 3, 7.5, 10, 10])
-  plan.rig.frame.hole = 14
-  plan
-}
 
 fn take_out_number(tab: BrowserTab, number: Int) {
   tab.type("Cabinet to take out", "{number}")
@@ -28,7 +19,7 @@ fn types(tab: BrowserTab) -> Text {
 fn sheet_pins(tab: BrowserTab) -> Text { tab.texts(css("dialog tbody td:nth-child(3)")).join(" ") }
 
 test "a cabinet from the middle leaves its two angles in one hinge" {
-  tab = open_plan(curve_k())
+  tab = open_plan(j_festival())
   expect figures(tab) == ["±1.49 dB", "100.7 dB", "88.5 dB", "5.0° down"]
   take_out_number(tab, 7)
   expect types(tab) == "aaaaaaaaabb" and pinned(tab) == "0° 0° 0° 0° 0° 5° 3° 7.5° 10° 10°"
@@ -41,7 +32,7 @@ test "a cabinet from the middle leaves its two angles in one hinge" {
 }
 
 test "each cabinet that's taken out is one step to undo, and is kept" {
-  tab = open_plan(curve_k())
+  tab = open_plan(j_festival())
   take_out_number(tab, 7)
   eleven = saved(tab)
   take_out_number(tab, 3)
@@ -50,7 +41,7 @@ test "each cabinet that's taken out is one step to undo, and is kept" {
   tab.click("Undo")
   expect saved(tab) == eleven
   tab.click("Undo")
-  expect saved(tab) == curve_k() and tab.is_disabled("Undo")
+  expect saved(tab) == j_festival() and tab.is_disabled("Undo")
   for _ in 0..2 { tab.click("Redo") }
   tab.reload()
   expect types(tab) == "aaaaaaaabb" and pinned(tab) == "0° 0° 0° 0° 5° 3° 7.5° 10° 10°"
@@ -118,7 +109,7 @@ test "if no pin has the two angles' sum, the page says so and changes nothing bu
     (11, "10°, since there's no pin for 20°.", "0° 0° 0° 0° 0° 2° 3° 3° 7.5° 10°"),
   )
 
-  var plan = curve_k()
+  var plan = j_festival()
   plan.rig.gain = -2
   tab = open_plan(plan)
   take_out_number(tab, number)
@@ -129,7 +120,7 @@ test "if no pin has the two angles' sum, the page says so and changes nothing bu
 }
 
 test "the number that's shown is the one that goes, as another tab changes the chain" {
-  tab = open_plan(curve_k())
+  tab = open_plan(j_festival())
   tab.type("Cabinet to take out", "12")
   other = open_tab("/")
   for _ in 0..3 { other.click("Remove the bottom cabinet") }

@@ -1,11 +1,11 @@
 import test_tabs { BrowserTab, css, open_tab }
 import ../pages { corners, drawn, figures, lean, open_plan, open_sample, pinned, pull, saved }
-import ../rules/samples { mixed_plan, plain_plan }
+import ../rules/samples { mixed_plan, sample_plan }
 
 with test_tabs
 
 test "the chain is drawn at its true angles, with its weight below the hook" {
-  var plan = plain_plan([1, 2, 5], hole: 6)
+  var plan = sample_plan()
   plan.rig.chain.set_kind(3, :c)
   tab = open_plan(plan)
   expect tab.texts(css(".cabinet text")) == ["1", "2", "3", "4"]

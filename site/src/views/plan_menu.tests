@@ -3,7 +3,7 @@ import test_tabs { BrowserTab, css, open_tab, wait }
 import ../pages { enter, figures, open_plan, open_sample, pinned, pull, saved }
 import ../rules/examples { Example }
 import ../rules/plan { HookRange, Plan }
-import ../rules/samples { mixed_plan, plain_plan, small_rig }
+import ../rules/samples { mixed_plan, plain_plan, sample_plan, small_rig }
 
 with test_tabs
 
@@ -161,7 +161,7 @@ test "cancelling leaves Undo and Redo as they were, and is what a second Enter d
   choose_example(tab, :festival)
   tab.press(each("escape", "enter"))
   expect question(tab).is_empty() and tab.is_focused("Plans") and tab.downloads().is_empty()
-  expect saved(tab) == plain_plan([1, 2, 5], hole: 6) and tab.is_disabled("Undo")
+  expect saved(tab) == sample_plan() and tab.is_disabled("Undo")
   tab.click("Redo")
   expect pinned(tab) == "1° 2° 5° 5°"
 }

@@ -10,13 +10,13 @@ import ../rules/field { Mark }
 import ../rules/plan { HookRange, Plan }
 import ../rules/rig { Gain, HookHeight, Loudness, Tenths }
 import ../rules/samples {
-  curled_festival, low_rig, plain_plan, small_rig, tall_festival, tall_square,
+  curled_festival, low_rig, plain_plan, sample_plan, small_rig, tall_festival, tall_square,
 }
 
 with test_tabs
 
 fn open_with_limit(fence_limit: Loudness) -> BrowserTab {
-  open_plan(Plan { ..plain_plan([1, 2, 5], hole: 6), fence_limit })
+  open_plan(Plan { ..sample_plan(), fence_limit })
 }
 
 fn search(tab: BrowserTab, button: Str = "Propose angles") {
@@ -97,7 +97,7 @@ test "turning down is offered in place of a curve that throws the crowd's sound 
 }
 
 test "turning down starts from the gain that's set" {
-  var plan = Plan { ..plain_plan([1, 2, 5], hole: 6), fence_limit: 50 }
+  var plan = Plan { ..sample_plan(), fence_limit: 50 }
   plan.rig.gain = -10
   tab = open_plan(plan)
   search(tab)
@@ -271,7 +271,7 @@ test "a range is measured as the hook's height is, and the offer gives the sheet
 
 test "nothing is offered in a range that's too low for any curve, and the range is named" {
   set_time_limit(2m)
-  plan = Plan { ..plain_plan([1, 2, 5], hole: 6), hook_range: HookRange { lowest: 2, highest: 3 } }
+  plan = Plan { ..sample_plan(), hook_range: HookRange { lowest: 2, highest: 3 } }
   tab = open_plan(plan)
   search(tab)
   expect said(tab)[1] == "This one hangs too low, so your angles stay."
@@ -285,7 +285,7 @@ test "nothing is offered in a range that's too low for any curve, and the range 
 test "a proposal at another height is drawn there in the field, and stays in the close-up" {
   (height, note): (HookHeight, Str) = each((40, "30.0 m higher"), (6, "4.0 m lower"))
   hook_range = HookRange { lowest: height, highest: height }
-  tab = open_plan(Plan { ..plain_plan([1, 2, 5], hole: 6), hook_range })
+  tab = open_plan(Plan { ..sample_plan(), hook_range })
   search(tab)
   expect tab.texts(css(".ghost-note")) == ["The blue chain hangs {note}."]
   expect corners(tab, ".ghost-chain polygon:first-child").all(it => 0.0 < it.y < 580.0)
@@ -328,7 +328,7 @@ test "with a wanted level the gain is proposed too, and one Undo takes it all ba
 test "the blue line is the one that the proposal gives once it's used" {
   set_time_limit(2m)
   hook_range = HookRange { lowest: 12, highest: 12 }
-  tab = open_plan(Plan { ..plain_plan([1, 2, 5], hole: 6), wanted_level: 85, hook_range })
+  tab = open_plan(Plan { ..sample_plan(), wanted_level: 85, hook_range })
   search(tab)
   (front, back) = (levels(tab, ".proposed")[0], levels(tab, ".proposed")[60])
   tab.click("Use these angles")

@@ -5,7 +5,7 @@ import ../rules/chain { Angle, Chain, Degrees, Kind }
 import ../rules/field { Mark }
 import ../rules/plan { Plan }
 import ../rules/rig { Frame, Gain, HookHeight, Rig, Tenths }
-import ../rules/samples { AnyPlan, curled_festival, mixed_plan, plain_plan }
+import ../rules/samples { AnyPlan, curled_festival, mixed_plan, plain_plan, sample_plan }
 
 with test_tabs
 
@@ -14,7 +14,7 @@ fn column(tab: BrowserTab, number: Int) -> List<Text> {
 }
 
 test "the sheet has the reference's figures, from top to bottom" {
-  var plan = plain_plan([1, 2, 5], hole: 6)
+  var plan = sample_plan()
   plan.rig.models[2].name = "Fill"
   plan.rig.chain.set_kind(3, :c)
   tab = open_plan(plan)
@@ -122,7 +122,7 @@ test "the room below the chain is measured from the ground, and not from zero" {
 
 // At full gain this hang leaves 78.6 dB at the fence.
 test "a hang that's only within the limit once it's turned down says so on its sheet" {
-  var plan = Plan { ..plain_plan([1, 2, 5], hole: 6), fence_limit: 70 }
+  var plan = Plan { ..sample_plan(), fence_limit: 70 }
   plan.rig.gain = -8.6
   tab = open_plan(plan)
   tab.click("Pinning sheet")
@@ -131,7 +131,7 @@ test "a hang that's only within the limit once it's turned down says so on its s
 }
 
 test "the sheet lists the wanted level, until that's emptied" {
-  tab = open_plan(Plan { ..plain_plan([1, 2, 5], hole: 6), wanted_level: 97 })
+  tab = open_plan(Plan { ..sample_plan(), wanted_level: 97 })
   tab.click("Pinning sheet")
   expect fact(tab, "Wanted level") == "97.0 dB" and fact(tab, "In the field") == "95.6 ±5.25 dB"
   tab.click("Close")

@@ -2,7 +2,7 @@ import test_tabs { css }
 import ../pages { corners, open_plan }
 import ../rules/plan { Plan }
 import ../rules/point { Point }
-import ../rules/samples { bank, plain_plan }
+import ../rules/samples { bank, sample_plan }
 
 with test_tabs
 
@@ -20,7 +20,7 @@ fn reaches(outline: [Point], distance: F64) -> Bool {
 
 // By the reference, the level is 99.07 dB at 30 m, and 91.11 dB at 40 m.
 test "a shade and the fence limit's line cross the crowd where it hears their levels" {
-  tab = open_plan(Plan { ..plain_plan([1, 2, 5], hole: 6), fence_limit: 91.1 })
+  tab = open_plan(Plan { ..sample_plan(), fence_limit: 91.1 })
   expect tab.texts(css(".key .shade-5")) == ["99"]
   shade = corners(tab, ".contour.shade-5")
   expect reaches(shade, 29.0) and not reaches(shade, 31.0)
