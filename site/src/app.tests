@@ -1,6 +1,6 @@
 import json
 import test_tabs { css, open_blank_tab, open_tab, wait }
-import ./pages { figures, open_plan, open_sample, pinned, pull, saved }
+import ./pages { figures, hold, open_plan, open_sample, pinned, pull, saved }
 import ./rules/plan { Plan }
 import ./rules/rig { Loudness }
 import ./rules/samples { plain_plan, sample_plan }
@@ -128,9 +128,7 @@ fn history_after(
   tab.press_in("Hook", "right")
   tab.click(topic)
   if part == "slope" {
-    tab.point_at(css("#field"), 150.0, 200.0)
-    tab.pointer_down()
-    for (x, y) in [(190.0, 240.0), (230.0, 200.0)] { tab.point_at(css("#field"), x, y) }
+    hold(tab, [(150.0, 200.0), (190.0, 240.0), (230.0, 200.0)])
   } else {
     pull(tab, part, -28.0)
   }

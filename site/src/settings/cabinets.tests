@@ -1,5 +1,5 @@
 import test_tabs { BrowserTab, becomes_true, css, open_tab, wait }
-import ../pages { fact, figures, open_plan, pinned, saved }
+import ../pages { buttons, column, fact, figures, open_plan, pinned, saved }
 import ../rules/examples { Example }
 import ../rules/samples { j_festival }
 
@@ -16,8 +16,6 @@ fn types(tab: BrowserTab) -> Text {
     .join("")
 }
 
-fn sheet_pins(tab: BrowserTab) -> Text { tab.texts(css("dialog tbody td:nth-child(3)")).join(" ") }
-
 test "a cabinet from the middle leaves its two angles in one hinge" {
   tab = open_plan(j_festival())
   expect figures(tab) == ["±1.49 dB", "100.7 dB", "88.5 dB", "5.0° down"]
@@ -26,7 +24,7 @@ test "a cabinet from the middle leaves its two angles in one hinge" {
   expect tab.is_visible("Took out cabinet 7. The new hinge is at 5°.")
   expect figures(tab) == ["±1.69 dB", "100.1 dB", "87.8 dB", "5.4° down"]
   tab.click("Pinning sheet")
-  expect sheet_pins(tab) == "frame 0° 0° 0° 0° 0° 5° 3° 7.5° 10° 10°"
+  expect column(tab, :pin).join(" ") == "frame 0° 0° 0° 0° 0° 5° 3° 7.5° 10° 10°"
   expect fact(tab, "Hook in hole") == "14 from the front" and fact(tab, "Hook height") == "10.0 m"
   expect fact(tab, "Load on the hook") == "654.0 kg"
 }
@@ -90,7 +88,7 @@ test "taking out a cabinet ends a search, or takes away its offer" {
   expect becomes_true(10s, () => tab.is_visible(awaited))
   take_out_number(tab, 4)
   wait(1s)
-  expect tab.texts(css(".bar button")) == ["Propose angles"] and pinned(tab) == "2° 2° 4° 2° 2° 2°"
+  expect buttons(tab) == ["Propose angles"] and pinned(tab) == "2° 2° 4° 2° 2° 2°"
   expect figures(tab)[..3] == ["±2.17 dB", "97.8 dB", "84.3 dB"]
 }
 
@@ -100,7 +98,7 @@ test "the only cabinet can't be taken out" {
   expect types(tab) == "c" and tab.is_disabled("Take out cabinet 1")
   expect tab.is_disabled("Remove the bottom cabinet")
   tab.click("Pinning sheet")
-  expect sheet_pins(tab) == "frame"
+  expect column(tab, :pin) == ["frame"]
 }
 
 test "if no pin has the two angles' sum, the page says so and changes nothing but the chain" {

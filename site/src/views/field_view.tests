@@ -2,7 +2,7 @@
 // 1.2).
 import json
 import test_tabs { BrowserTab, css, open_tab }
-import ../pages { drawn, enter, fact, figures, open_sample, saved }
+import ../pages { choose_file, drawn, enter, fact, figures, hold, news, open_sample, saved }
 import ../rules/field { Mark }
 import ../rules/samples { plain_plan }
 
@@ -25,9 +25,7 @@ test "the ground is drawn through its marks, and the fence is measured at ear he
 
 test "the fence can be dragged nearer, where it's louder" {
   tab = open_sample()
-  tab.point_at(css("#field"), 703.8, 242.6)
-  tab.pointer_down()
-  tab.point_at(css("#field"), 575.5, 277.2)
+  hold(tab, [(703.8, 242.6), (575.5, 277.2)])
   expect tab.is_visible("80.0 m, 0.0 m high")
   tab.pointer_up()
   expect figures(tab)[2] > "79"
@@ -37,9 +35,7 @@ test "the fence can be dragged nearer, where it's louder" {
 
 test "a stroke across the crowd becomes its slope" {
   tab = open_sample()
-  tab.point_at(css("#field"), 90.0, 242.6)
-  tab.pointer_down()
-  for x in [200.0, 450.0] { tab.point_at(css("#field"), x, 242.6) }
+  hold(tab, [(90.0, 242.6), (200.0, 242.6), (450.0, 242.6)])
   tab.pointer_up()
   expect ground(tab) == "126.2,277.2 130.7,242.6 382.9,242.6 703.8,242.6"
 }
@@ -47,8 +43,7 @@ test "a stroke across the crowd becomes its slope" {
 test "a click in the sky, or beside a mark, changes nothing" {
   tab = open_sample()
   for y in [100.0, 270.0] {
-    tab.point_at(css("#field"), 250.0, y)
-    tab.pointer_down()
+    hold(tab, [(250.0, y)])
     tab.pointer_up()
   }
 
@@ -70,27 +65,16 @@ test "a second finger doesn't take over a drag, and a canceled touch is dropped"
 test "a height that's entered in the middle of a stroke goes to the point that it's beside" {
   tab = open_sample()
   tab.click("Field")
-  tab.point_at(css("#field"), 150.0, 200.0)
-  tab.pointer_down()
-  for (x, y) in [(190.0, 240.0), (230.0, 200.0)] { tab.point_at(css("#field"), x, y) }
+  hold(tab, [(150.0, 200.0), (190.0, 240.0), (230.0, 200.0)])
   tab.focus("Fence height")
   for key in ["ctrl+a", "7", "enter"] { tab.press(key) }
   expect saved(tab).field.fence() == Mark(100, 7)
 }
 
 // In the Festival's drawing, x is 62 + 5.835 × the distance, and y is as in the sample's.
-fn hold(tab: BrowserTab, from: (F64, F64), to: (F64, F64)) {
-  tab.point_at(css("#field"), from.0, from.1)
-  tab.pointer_down()
-  tab.point_at(css("#field"), (from.0 + to.0) / 2.0, (from.1 + to.1) / 2.0)
-  tab.point_at(css("#field"), to.0, to.1)
-}
-
-fn news(tab: BrowserTab) -> List<Text> { tab.texts(css(".toast")).map(it => it.replace(" ×", "")) }
-
 test "a stroke that starts above the barrier leaves it, and the sheet's heights, as they were" {
   tab = open_tab("/")
-  hold(tab, (97.0, 251.2), (470.5, 199.2))
+  hold(tab, [(97.0, 251.2), (470.5, 199.2)])
   tab.pointer_up()
   expect saved(tab).field.barrier() == Mark(6, 0) and saved(tab).field.back() == Mark(70, 4.5)
   expect news(tab) == []
@@ -116,7 +100,7 @@ test "dragging the barrier up says so once, when the drag is kept, however it en
   (key, is_kept) =
     each(("", true), ("escape", false), ("left", true), ("ctrl+z", false), ("ctrl+shift+z", true))
   tab = open_tab("/")
-  hold(tab, (97.0, 277.2), (97.0, 251.2))
+  hold(tab, [(97.0, 277.2), (97.0, 251.2)])
   expect tab.is_visible("6.0 m, 1.5 m high") and news(tab) == []
   if key != "" { tab.press_in("Hook", key) }
   tab.pointer_up()
@@ -129,9 +113,8 @@ test "nothing is said of the hook for a barrier that's dragged along, or for ano
   tab = open_tab("/")
   var raised = plain_plan([1])
   raised.field.move(0, Mark(10, 2))
-  tab.add_file("raised.json", "application/json", json.encode(raised).bytes)
-  tab.type("Plan file", "raised.json")
-  hold(tab, (126.2, 242.6), (158.3, 242.6))
+  choose_file(tab, json.encode(raised))
+  hold(tab, [(126.2, 242.6), (158.3, 242.6)])
   tab.pointer_up()
   expect saved(tab).field.barrier() == Mark(15, 2)
   for _ in 0..2 { tab.click("Undo") }
@@ -143,7 +126,7 @@ test "the first stroke after typing is drawn, as a step of its own" {
   tab = open_tab("/")
   tab.click("Rigging")
   tab.type("Hook height (m)", "11")
-  hold(tab, (97.0, 254.0), (470.5, 206.3))
+  hold(tab, [(97.0, 254.0), (470.5, 206.3)])
   tab.pointer_up()
   expect saved(tab).rig.hook_height == 11
   expect saved(tab).field.marks[..3] == [Mark(6, 0), Mark(7.1, 1.5), Mark(70, 4.5)]

@@ -1,6 +1,6 @@
 import json
 import test_tabs { BrowserTab, css, open_tab, wait }
-import ../pages { enter, figures, open_plan, open_sample, pinned, pull, saved }
+import ../pages { choose_file, enter, figures, open_plan, open_sample, pinned, pull, saved }
 import ../rules/examples { Example }
 import ../rules/plan { HookRange, Plan }
 import ../rules/samples { mixed_plan, plain_plan, sample_plan, small_rig }
@@ -12,11 +12,6 @@ fn choose_example(tab: BrowserTab, example: Example) {
   tab.click("Example: {example.title}")
 }
 
-fn choose_file(tab: BrowserTab, text: Str) {
-  tab.add_file("other.json", "application/json", text.bytes)
-  tab.type("Plan file", "other.json")
-}
-
 fn question(tab: BrowserTab) -> List<Text> { tab.texts(css("dialog h2, dialog p")) }
 
 test "a plan that's saved to a file opens as it was" {
@@ -25,14 +20,13 @@ test "a plan that's saved to a file opens as it was" {
   before = saved(tab)
   tab.click("Plans")
   tab.click("Save to a file")
-  tab.click("Plans")
-  tab.click("Example: Town square")
+  choose_example(tab, :square)
   tab.click("Open without saving")
   expect tab.is_visible("8 cabinets")
 
   file = tab.downloads()[0]
-  tab.add_file(file.name, "application/json", file.body)
-  tab.type("Plan file", "Main left.json")
+  expect file.name == "Main left.json"
+  choose_file(tab, file.body)
   expect saved(tab) == before and figures(tab)[0] == "±5.25 dB"
 }
 
@@ -191,8 +185,7 @@ test "a drag that has changed an example is asked about, and outlasts the questi
 
 test "opening an example by mistake can be undone" {
   tab = open_sample()
-  tab.click("Plans")
-  tab.click("Example: Hillside amphitheater")
+  choose_example(tab, :amphitheater)
   tab.click("Open without saving")
   tab.click("Undo")
   expect pinned(tab) == "1° 2° 5°"
@@ -201,8 +194,7 @@ test "opening an example by mistake can be undone" {
 test "a file with a hinge that's off its pins isn't opened" {
   tab = open_sample()
   edited = json.encode(saved(tab)).replace(`"hinges":[1`, `"hinges":[3`)
-  tab.add_file("edited.json", "application/json", edited.bytes)
-  tab.type("Plan file", "edited.json")
+  choose_file(tab, edited)
   expect tab.is_visible("That file isn't a valid plan, so nothing has changed.")
   expect pinned(tab) == "1° 2° 5°"
 }
@@ -225,15 +217,13 @@ test "nor is a file that breaks any other rule of a plan" {
   tab = open_sample()
   before = saved(tab)
   expect json.encode(before).contains(good)
-  tab.add_file("edited.json", "application/json", json.encode(before).replace(good, bad).bytes)
-  tab.type("Plan file", "edited.json")
+  choose_file(tab, json.encode(before).replace(good, bad))
   expect tab.is_visible("That file isn't a valid plan, so nothing has changed.")
   expect saved(tab) == before
 }
 
 test "nor is a file that isn't text" {
   tab = open_sample()
-  tab.add_file("photo.json", "application/json", [0xff, 0xd8, 0xff])
-  tab.type("Plan file", "photo.json")
+  choose_file(tab, [0xff, 0xd8, 0xff])
   expect tab.is_visible("That file isn't a valid plan, so nothing has changed.")
 }

@@ -1,7 +1,8 @@
 // The figures for each pinning here were checked with reference/model.py.
 import test_tabs { BrowserTab, becomes_true, css, open_tab, wait }
 import ../pages {
-  corners, drawn, enter, fact, figures, lean, open_plan, open_sample, pinned, pull, saved,
+  buttons, column, corners, drawn, enter, fact, figures, hold, lean, open_plan, open_sample, pinned,
+  pull, said, saved, search,
 }
 import ../rules/chain { Angle }
 import ../rules/coverage { Coverage }
@@ -18,13 +19,6 @@ with test_tabs
 fn open_with_limit(fence_limit: Loudness) -> BrowserTab {
   open_plan(Plan { ..sample_plan(), fence_limit })
 }
-
-fn search(tab: BrowserTab, button: Str = "Propose angles") {
-  tab.click(button)
-  expect becomes_true(10s, () => tab.is_visible("Keep mine"))
-}
-
-fn said(tab: BrowserTab) -> List<Text> { tab.texts(css(".bar b, .bar small")) }
 
 test "a proposal is only previewed until it's used, and can then be undone" {
   tab = open_sample()
@@ -54,7 +48,7 @@ test "a tighter fence limit costs some evenness, and asking again soon finds not
 
   search(tab)
   expect said(tab)[0] == "Nothing more even was found within the limits."
-  expect tab.texts(css(".bar button")) == ["Keep mine"]
+  expect buttons(tab) == ["Keep mine"]
 }
 
 test "the hook stays put if it may not move" {
@@ -68,7 +62,7 @@ test "a quieter but less even curve can't be used" {
   tab = open_with_limit(75)
   search(tab)
   expect said(tab)[1] == "The search ended at ±7.84 dB, so your angles stay."
-  expect tab.texts(css(".bar button")) == ["Turn down 3.6 dB and retry", "Keep mine"]
+  expect buttons(tab) == ["Turn down 3.6 dB and retry", "Keep mine"]
 }
 
 test "if no curve keeps the fence limit, turning down does" {
@@ -85,7 +79,7 @@ test "turning down is offered in place of a curve that throws the crowd's sound 
   tab = open_plan(small_rig())
   expect figures(tab)[..3] == ["±5.88 dB", "90.7 dB", "77.8 dB"]
   search(tab)
-  expect tab.texts(css(".bar button")) == ["Turn down 2.8 dB and retry", "Keep mine"]
+  expect buttons(tab) == ["Turn down 2.8 dB and retry", "Keep mine"]
   expect said(tab) == [
     "Nothing more even was found within the limits.",
     "The search ended at ±7.21 dB, so your angles stay.",
@@ -119,7 +113,7 @@ test "a proposal is withdrawn when anything that it was judged by changes" {
   tab.click(topic)
   expect tab.is_visible("Use these angles")
   enter(tab, field, text)
-  expect tab.texts(css(".bar button")) == ["Propose angles"] and pinned(tab) == "1° 2° 5°"
+  expect buttons(tab) == ["Propose angles"] and pinned(tab) == "1° 2° 5°"
 }
 
 test "a proposal is withdrawn when the plan changes, even in another tab" {
@@ -128,7 +122,7 @@ test "a proposal is withdrawn when the plan changes, even in another tab" {
   other = open_tab("/")
   other.click("Field")
   enter(other, "Fence limit (dB)", "80")
-  expect tab.texts(css(".bar button")) == ["Propose angles"] and tab.count(css(".proposed")) == 0
+  expect buttons(tab) == ["Propose angles"] and tab.count(css(".proposed")) == 0
 }
 
 test "a search ends without a proposal if it's stopped, or if the chain changes" {
@@ -136,7 +130,7 @@ test "a search ends without a proposal if it's stopped, or if the chain changes"
   tab.click("Propose angles")
   tab.click(each("Stop", "Add a cabinet"))
   wait(5s)
-  expect tab.texts(css(".bar button")) == ["Propose angles"]
+  expect buttons(tab) == ["Propose angles"]
 }
 
 // The keys still work during a drag, so a search can start from its draft.
@@ -150,13 +144,11 @@ fn search_while_dragging(tab: BrowserTab, angles: Str) {
 test "a proposal for a draft goes with it, since it may be too loud for the plan that's saved" {
   tab = open_with_limit(78.8)
   before = saved(tab)
-  tab.point_at(css("#field"), 703.8, 242.6)
-  tab.pointer_down()
-  tab.point_at(css("#field"), 768.0, 298.0)
+  hold(tab, [(703.8, 242.6), (768.0, 298.0)])
   search_while_dragging(tab, "10° 20° 20°")
   tab.press("escape")
   tab.pointer_up()
-  expect tab.texts(css(".bar button")) == ["Propose angles"]
+  expect buttons(tab) == ["Propose angles"]
   expect saved(tab) == before and pinned(tab) == "1° 2° 5°" and tab.is_disabled("Undo")
 }
 
@@ -186,7 +178,7 @@ test "nothing is offered if every more even curve would bring a low chain furthe
   tab = open_curled(20, 3)
   search(tab)
   expect said(tab)[0] == "Nothing more even was found within the limits."
-  expect tab.texts(css(".bar button")) == ["Keep mine"]
+  expect buttons(tab) == ["Keep mine"]
 }
 
 test "using an offer brings no warning that the offer didn't give" {
@@ -206,9 +198,9 @@ test "using an offer brings no warning that the offer didn't give" {
 
 fn lowest_corner(tab: BrowserTab) -> F64 {
   tab.click("Pinning sheet")
-  meters = tab.texts(css("dialog .facts dd"))[4].replace(" m", "")
+  height = fact(tab, "Lowest corner")
   tab.click("Close")
-  meters.to_float() else panic("the sheet has no lowest corner")
+  height?.replace(" m", "").to_float() else panic("the sheet has no lowest corner")
 }
 
 test "a good curve is offered that keeps the chain 2.5 m up, though a lower one is more even" {
@@ -279,7 +271,7 @@ test "nothing is offered in a range that's too low for any curve, and the range 
     == "The limits are 100.0 dB at the fence, an average at most 3.0 dB below yours, "
       + "a hook height from 2.0 to 3.0 m, no cabinet that aims backward (past 90.0° down or up), "
       + "and a chain that's at least 2.5 m up or no lower than yours."
-  expect tab.texts(css(".bar button")) == ["Keep mine"] and saved(tab) == plan
+  expect buttons(tab) == ["Keep mine"] and saved(tab) == plan
 }
 
 test "a proposal at another height is drawn there in the field, and stays in the close-up" {
@@ -381,8 +373,6 @@ fn one_pin_wanting(level: Loudness) -> Plan {
   plan
 }
 
-fn buttons(tab: BrowserTab) -> List<Text> { tab.texts(css(".bar button")) }
-
 // Returns the level that the "Want" button names.
 fn suggested(tab: BrowserTab) -> Loudness {
   label = buttons(tab).first_where(it => it.starts_with("Want ")) else panic("there's no button")
@@ -433,7 +423,7 @@ test "an outcome that changed the hole doesn't come back once the hole may not c
 // How far each cabinet aims from level, up or down, as the sheet shows it.
 fn aims_on_sheet(tab: BrowserTab) -> List<F64> {
   tab.click("Pinning sheet")
-  aims = tab.texts(css("dialog tbody td:nth-child(4)"))
+  aims = column(tab, :aim)
   tab.click("Close")
   aims.map(aim => aim.replace("level", "0").cut_text("°").0.to_float() else panic("not an aim"))
 }

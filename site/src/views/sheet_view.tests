@@ -1,6 +1,6 @@
 import json
 import test_tabs { BrowserTab, css }
-import ../pages { enter, fact, open_plan, open_sample }
+import ../pages { column, enter, fact, open_plan, open_sample }
 import ../rules/chain { Angle, Chain, Degrees, Kind }
 import ../rules/field { Mark }
 import ../rules/plan { Plan }
@@ -9,21 +9,17 @@ import ../rules/samples { AnyPlan, curled_festival, mixed_plan, plain_plan, samp
 
 with test_tabs
 
-fn column(tab: BrowserTab, number: Int) -> List<Text> {
-  tab.texts(css("dialog tbody td:nth-child({number})"))
-}
-
 test "the sheet has the reference's figures, from top to bottom" {
   var plan = sample_plan()
   plan.rig.models[2].name = "Fill"
   plan.rig.chain.set_kind(3, :c)
   tab = open_plan(plan)
   tab.click("Pinning sheet")
-  expect column(tab, 1) == ["1", "2", "3", "4"]
-  expect column(tab, 2) == ["A · Box", "A · Box", "A · Box", "C · Fill"]
-  expect column(tab, 3) == ["frame", "1°", "2°", "5°"]
-  expect column(tab, 4) == ["14.2° down", "15.2° down", "17.2° down", "22.2° down"]
-  expect column(tab, 5) == ["9.57 m", "9.18 m", "8.80 m", "8.42 m"]
+  expect column(tab, :number) == ["1", "2", "3", "4"]
+  expect column(tab, :cabinet) == ["A · Box", "A · Box", "A · Box", "C · Fill"]
+  expect column(tab, :pin) == ["frame", "1°", "2°", "5°"]
+  expect column(tab, :aim) == ["14.2° down", "15.2° down", "17.2° down", "22.2° down"]
+  expect column(tab, :height) == ["9.57 m", "9.18 m", "8.80 m", "8.42 m"]
   facts = tab.texts(css(".facts dd"))
   expect facts[..5] == ["6 from the front", "10.0 m", "14.2° down", "250.0 kg", "8.23 m"]
   expect facts[5..] == ["0.0 dB", "95.6 ±5.25 dB", "78.6 dB", "100.0 dB"]
@@ -34,10 +30,10 @@ test "the sheet has the reference's figures, from top to bottom" {
 test "the sheet of a mixed chain has the reference's figures" {
   tab = open_plan(mixed_plan())
   tab.click("Pinning sheet")
-  expect column(tab, 2) == ["B · Mid", "A · Long", "A · Long", "C · Fill", "B · Mid"]
-  expect column(tab, 3) == ["frame", "1°", "2°", "10°", "5°"]
-  expect column(tab, 4) == ["4.6° down", "5.6° down", "7.6° down", "17.6° down", "22.6° down"]
-  expect column(tab, 5) == ["9.67 m", "9.25 m", "8.75 m", "8.41 m", "8.15 m"]
+  expect column(tab, :cabinet) == ["B · Mid", "A · Long", "A · Long", "C · Fill", "B · Mid"]
+  expect column(tab, :pin) == ["frame", "1°", "2°", "10°", "5°"]
+  expect column(tab, :aim) == ["4.6° down", "5.6° down", "7.6° down", "17.6° down", "22.6° down"]
+  expect column(tab, :height) == ["9.67 m", "9.25 m", "8.75 m", "8.41 m", "8.15 m"]
   facts = tab.texts(css(".facts dd"))
   expect facts[..5] == ["5 from the front", "10.0 m", "4.6° down", "315.0 kg", "7.99 m"]
   expect facts[5..] == ["0.0 dB", "96.4 ±0.93 dB", "86.7 dB", "100.0 dB"]
@@ -49,9 +45,9 @@ test "any chain's sheet shows each cabinet once, with exactly its pin" (sample: 
   chain = plan.rig.chain
   tab = open_plan(plan)
   tab.click("Pinning sheet")
-  expect column(tab, 1) == List.filled_by(chain.cabinets.size, i => "{i + 1}")
-  expect column(tab, 2).map(text => text[0]) == chain.cabinets.map(kind => "ABC"[Int(kind)])
-  pins = column(tab, 3)
+  expect column(tab, :number) == List.filled_by(chain.cabinets.size, i => "{i + 1}")
+  expect column(tab, :cabinet).map(text => text[0]) == chain.cabinets.map(kind => "ABC"[Int(kind)])
+  pins = column(tab, :pin)
   expect pins[0] == "frame" and pins[1..] == tab.texts(css("dialog .tag text"))
   for i, hinge in chain.hinges { expect Degrees.read(pins[i + 1].replace("°", "")) == hinge }
 }
@@ -60,7 +56,7 @@ test "the longest chain is listed whole, and its rows can't be sorted" {
   straight: [Angle; 23] = [0; 23]
   tab = open_plan(plain_plan(straight))
   tab.click("Pinning sheet")
-  expect column(tab, 1) == List.filled_by(24, i => "{i + 1}")
+  expect column(tab, :number) == List.filled_by(24, i => "{i + 1}")
   expect tab.count(css("dialog thead button")) == 0
 }
 
@@ -72,7 +68,7 @@ test "the sheet follows a change, and is all that's printed, open or not" {
   if each(true, false) { tab.click("Pinning sheet") }
   expect tab.is_visible("The field")
   tab.set_printing(true)
-  expect tab.texts(css(".pinning-sheet td:nth-child(3)")) == ["frame", "1°", "2°", "10°"]
+  expect column(tab, :pin) == ["frame", "1°", "2°", "10°"]
   expect not tab.is_visible("The field")
 }
 
@@ -107,7 +103,7 @@ test "the page and the paper name the first cabinet that's bent backward by hand
   tab.type("In hole", "{hole}")
   expect backward_warnings(tab, "main") == warnings
   tab.set_printing(true)
-  expect tab.texts(css(".pinning-sheet td:nth-child(4)"))[number - 1] == aim
+  expect column(tab, :aim)[number - 1] == aim
   expect backward_warnings(tab, ".pinning-sheet") == warnings
 }
 
@@ -147,8 +143,9 @@ fn amount(tab: BrowserTab, name: Str) -> Tenths? { Tenths.read((try fact(tab, na
 // measures up from the ground below the hook, which is level with the barrier.
 fn rigged_from_sheet(tab: BrowserTab, plan: Plan) -> Rig? {
   (frame, pins) = (plan.rig.frame, plan.rig.chain.pins)
-  kinds = column(tab, 2).filter_map(text => Kind.all.first_where(it => text.starts_with(it.letter)))
-  hinges = column(tab, 3).filter_map(text => Angle.of(try Degrees.read(text.replace("°", ""))))
+  kinds = column(tab, :cabinet)
+    .filter_map(text => Kind.all.first_where(it => text.starts_with(it.letter)))
+  hinges = column(tab, :pin).filter_map(text => Angle.of(try Degrees.read(text.replace("°", ""))))
   Rig {
     models: plan.rig.models,
     chain: Chain.of(pins, kinds, hinges),
@@ -172,7 +169,7 @@ test "the sheet's heights are above the ground that the crew stands on" {
   tab = open_plan(plan)
   tab.click("Pinning sheet")
   expect fact(tab, "Hook height") == "7.0 m" and fact(tab, "Lowest corner") == "5.68 m"
-  expect column(tab, 5) == ["6.68 m", "6.28 m", "5.88 m"]
+  expect column(tab, :height) == ["6.68 m", "6.28 m", "5.88 m"]
 }
 
 test "the sheet is the same wherever the drawing has its zero" {
