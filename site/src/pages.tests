@@ -3,6 +3,7 @@ import json
 import test_tabs { BrowserTab, becomes_true, css, open_tab }
 import ./rules/plan { Plan }
 import ./rules/point { Point }
+import ./rules/rig { Loudness, Tenths }
 import ./rules/samples { sample_plan }
 
 // Opening the page
@@ -14,6 +15,10 @@ pub fn open_plan(plan: Plan) -> BrowserTab {
 }
 
 pub fn open_sample() -> BrowserTab { open_plan(sample_plan()) }
+
+pub fn open_with_limit(fence_limit: Loudness) -> BrowserTab {
+  open_plan(Plan { ..sample_plan(), fence_limit })
+}
 
 // Using it
 
@@ -73,6 +78,12 @@ pub fn news(tab: BrowserTab) -> List<Text> {
 // The lines and the buttons of the proposal's bar.
 pub fn said(tab: BrowserTab) -> List<Text> { tab.texts(css(".bar b, .bar small")) }
 pub fn buttons(tab: BrowserTab) -> List<Text> { tab.texts(css(".bar button")) }
+
+// The level that the "Want" button names.
+pub fn suggested(tab: BrowserTab) -> Loudness {
+  label = buttons(tab).first_where(it => it.starts_with("Want ")) else panic("there's no button")
+  Tenths.read(label.words().list()[1]) else panic("it names no level")
+}
 
 // Reading the pinning sheet, while that shows
 

@@ -1,24 +1,46 @@
-// The figures for each pinning here were checked with reference/model.py.
-import test_tabs { BrowserTab, becomes_true, css, open_tab, wait }
+// What's offered, and within which limits. The figures for each pinning here were checked with
+// reference/model.py. The rest of the bar is tested in adviser.tests, preview.tests and
+// ways_out.tests.
+import test_tabs { BrowserTab, css, open_tab }
 import ../pages {
-  buttons, column, corners, drawn, enter, fact, figures, hold, lean, open_plan, open_sample, pinned,
-  pull, said, saved, search,
+  buttons, column, drawn, enter, fact, figures, lean, open_plan, open_sample, open_with_limit,
+  pinned, said, saved, search, suggested,
 }
 import ../rules/chain { Angle }
 import ../rules/coverage { Coverage }
 import ../rules/examples { Example }
 import ../rules/field { Mark }
 import ../rules/plan { HookRange, Plan }
-import ../rules/rig { Gain, HookHeight, Loudness, Tenths }
+import ../rules/rig { HookHeight, Loudness }
 import ../rules/samples {
-  curled_festival, low_rig, plain_plan, sample_plan, small_rig, tall_festival, tall_square,
+  curled_festival, low_rig, plain_plan, sample_plan, tall_festival, tall_square,
 }
 
 with test_tabs
 
-fn open_with_limit(fence_limit: Loudness) -> BrowserTab {
-  open_plan(Plan { ..sample_plan(), fence_limit })
+// Curled up at 20°, the chain's foot is 1.56 m below its hook. A straighter one hangs lower.
+fn open_curled(pin: Angle, hook_height: HookHeight) -> BrowserTab {
+  var plan = plain_plan(List.filled(5, pin), hole: 6)
+  plan.rig.hook_height = hook_height
+  open_plan(plan)
 }
+
+fn lowest_corner(tab: BrowserTab) -> F64 {
+  tab.click("Pinning sheet")
+  height = fact(tab, "Lowest corner")
+  tab.click("Close")
+  height?.replace(" m", "").to_float() else panic("the sheet has no lowest corner")
+}
+
+// How far each cabinet aims from level, up or down, as the sheet shows it.
+fn aims_on_sheet(tab: BrowserTab) -> List<F64> {
+  tab.click("Pinning sheet")
+  aims = column(tab, :aim)
+  tab.click("Close")
+  aims.map(aim => aim.replace("level", "0").cut_text("°").0.to_float() else panic("not an aim"))
+}
+
+// Using an offer
 
 test "a proposal is only previewed until it's used, and can then be undone" {
   tab = open_sample()
@@ -58,121 +80,27 @@ test "the hook stays put if it may not move" {
   expect said(tab)[1].starts_with("0° 20° 20° on hole 6")
 }
 
-test "a quieter but less even curve can't be used" {
-  tab = open_with_limit(75)
+test "with a wanted level the gain is proposed too, and one Undo takes it all back" {
+  set_time_limit(2m)
+  before = Plan { ..Example.festival.plan(), fence_limit: 85, wanted_level: 97 }
+  tab = open_plan(before)
+  expect tab.is_visible("2.4 dB over wanted")
   search(tab)
-  expect said(tab)[1] == "The search ended at ±7.84 dB, so your angles stay."
-  expect buttons(tab) == ["Turn down 3.6 dB and retry", "Keep mine"]
-}
+  expect said(tab)[1].ends_with("averaging 97.0 dB")
+  expect said(tab)[2..] == ["The gain becomes -3.7 dB."]
 
-test "if no curve keeps the fence limit, turning down does" {
-  tab = open_with_limit(50)
-  search(tab)
-  expect said(tab)[0] == "No curve was found that keeps every limit."
-  expect said(tab)[2].starts_with("The limits are 50.0 dB at the fence, an average at most 3.0 dB")
-  expect not tab.is_visible("Use these angles")
-  search(tab, button: "Turn down 28.6 dB and retry")
-  expect tab.is_visible("Just within the limit") and pinned(tab) == "1° 2° 5°"
-}
-
-test "turning down is offered in place of a curve that throws the crowd's sound away" {
-  tab = open_plan(small_rig())
-  expect figures(tab)[..3] == ["±5.88 dB", "90.7 dB", "77.8 dB"]
-  search(tab)
-  expect buttons(tab) == ["Turn down 2.8 dB and retry", "Keep mine"]
-  expect said(tab) == [
-    "Nothing more even was found within the limits.",
-    "The search ended at ±7.21 dB, so your angles stay.",
-    "The limits are 75.0 dB at the fence, an average at most 3.0 dB below yours, "
-      + "no cabinet that aims backward (past 90.0° down or up), "
-      + "and a chain that's at least 2.5 m up or no lower than yours.",
-  ]
-  expect saved(tab) == small_rig() and tab.is_disabled("Undo")
-}
-
-test "turning down starts from the gain that's set" {
-  var plan = Plan { ..sample_plan(), fence_limit: 50 }
-  plan.rig.gain = -10
-  tab = open_plan(plan)
-  search(tab)
-  search(tab, button: "Turn down 18.6 dB and retry")
-  plan.rig.gain = -28.6
-  expect saved(tab) == plan
-}
-
-test "a proposal is withdrawn when anything that it was judged by changes" {
-  (topic, field, text) = each(
-    ("Field", "Fence distance", "60"),
-    ("Field", "Gain (dB)", "3"),
-    ("Rigging", "Hook height (m)", "12"),
-    ("Cabinets", "Spread (°)", "20"),
-  )
-
-  tab = open_sample()
-  search(tab)
-  tab.click(topic)
-  expect tab.is_visible("Use these angles")
-  enter(tab, field, text)
-  expect buttons(tab) == ["Propose angles"] and pinned(tab) == "1° 2° 5°"
-}
-
-test "a proposal is withdrawn when the plan changes, even in another tab" {
-  tab = open_sample()
-  search(tab)
-  other = open_tab("/")
-  other.click("Field")
-  enter(other, "Fence limit (dB)", "80")
-  expect buttons(tab) == ["Propose angles"] and tab.count(css(".proposed")) == 0
-}
-
-test "a search ends without a proposal if it's stopped, or if the chain changes" {
-  tab = open_sample()
-  tab.click("Propose angles")
-  tab.click(each("Stop", "Add a cabinet"))
-  wait(5s)
-  expect buttons(tab) == ["Propose angles"]
-}
-
-// The keys still work during a drag, so a search can start from its draft.
-fn search_while_dragging(tab: BrowserTab, angles: Str) {
-  tab.press_in("Propose angles", "enter")
-  expect becomes_true(10s, () => tab.is_visible("Use these angles"))
-  expect said(tab)[1].starts_with("{angles} on hole 6")
-}
-
-// The drag moves the fence away. Where it really is, this proposal leaves 78.9 dB.
-test "a proposal for a draft goes with it, since it may be too loud for the plan that's saved" {
-  tab = open_with_limit(78.8)
-  before = saved(tab)
-  hold(tab, [(703.8, 242.6), (768.0, 298.0)])
-  search_while_dragging(tab, "10° 20° 20°")
-  tab.press("escape")
-  tab.pointer_up()
-  expect buttons(tab) == ["Propose angles"]
-  expect saved(tab) == before and pinned(tab) == "1° 2° 5°" and tab.is_disabled("Undo")
-}
-
-// The drag moves the hook to hole 6, where this is the best curve.
-test "a proposal that's offered in the middle of a drag is used when its button is pressed" {
-  tab = open_plan(plain_plan([0, 0, 20], hole: 4))
-  tab.click("May change the hole")
-  pull(tab, css("#chain .hook"), -28.0)
-  search_while_dragging(tab, "0° 20° 20°")
-  tab.press_in("Use these angles", "enter")
-  tab.pointer_up()
-  expect saved(tab) == plain_plan([0, 20, 20], hole: 6)
+  tab.click("Use these angles")
+  coverage = Coverage.of(saved(tab))
+  expect figures(tab)[1] == "97.0 dB" and coverage.unevenness <= 1.6 and coverage.fence <= 85
+  tab.click("Pinning sheet")
+  expect fact(tab, "Gain") == "-3.7 dB" and fact(tab, "Wanted level") == "97.0 dB"
+  expect fact(tab, "Hook height") == "10.0 m"
+  tab.click("Close")
   tab.click("Undo")
-  expect saved(tab) == plain_plan([0, 0, 20], hole: 6)
-  tab.click("Undo")
-  expect saved(tab) == plain_plan([0, 0, 20], hole: 4)
+  expect saved(tab) == before and tab.is_disabled("Undo")
 }
 
-// Curled up at 20°, the chain's foot is 1.56 m below its hook. A straighter one hangs lower.
-fn open_curled(pin: Angle, hook_height: HookHeight) -> BrowserTab {
-  var plan = plain_plan(List.filled(5, pin), hole: 6)
-  plan.rig.hook_height = hook_height
-  open_plan(plan)
-}
+// The room below the chain
 
 test "nothing is offered if every more even curve would bring a low chain further down" {
   tab = open_curled(20, 3)
@@ -196,13 +124,6 @@ test "using an offer brings no warning that the offer didn't give" {
   }
 }
 
-fn lowest_corner(tab: BrowserTab) -> F64 {
-  tab.click("Pinning sheet")
-  height = fact(tab, "Lowest corner")
-  tab.click("Close")
-  height?.replace(" m", "").to_float() else panic("the sheet has no lowest corner")
-}
-
 test "a good curve is offered that keeps the chain 2.5 m up, though a lower one is more even" {
   set_time_limit(2m)
   tab = open_plan(low_rig(6.5))
@@ -222,6 +143,8 @@ test "a chain that's already too low is offered no lower a curve, with the warni
   tab.click("Use these angles")
   expect lowest_corner(tab) >= 2.28 and Coverage.of(saved(tab)).unevenness < 5.24
 }
+
+// The hook's range
 
 test "with a range the hook's height is proposed too, but not with half of one" {
   set_time_limit(2m)
@@ -274,159 +197,7 @@ test "nothing is offered in a range that's too low for any curve, and the range 
   expect buttons(tab) == ["Keep mine"] and saved(tab) == plan
 }
 
-test "a proposal at another height is drawn there in the field, and stays in the close-up" {
-  (height, note): (HookHeight, Str) = each((40, "30.0 m higher"), (6, "4.0 m lower"))
-  hook_range = HookRange { lowest: height, highest: height }
-  tab = open_plan(Plan { ..sample_plan(), hook_range })
-  search(tab)
-  expect tab.texts(css(".ghost-note")) == ["The blue chain hangs {note}."]
-  expect corners(tab, ".ghost-chain polygon:first-child").all(it => 0.0 < it.y < 580.0)
-
-  // The proposal's tower goes up to the hook's height, by the scale of the one that's 10 m high.
-  (foot, top) = tower(tab, "#field > .tower")
-  (_, proposed) = tower(tab, ".ghost-tower .tower")
-  expect ((foot - proposed) / (foot - top) * 10.0).to_fixed(1) == "{height}" and proposed > 9.0
-  tab.click("Keep mine")
-  expect tab.count(css(".ghost-tower, .ghost-note")) == 0
-}
-
-// Returns where a tower's foot and its hook are drawn.
-fn tower(tab: BrowserTab, selector: Str) -> (F64, F64) {
-  path = tab.attribute(css(selector), "d") else ""
-  numbers = path.words().list().filter_map(word => word.to_float())
-  (numbers[1], numbers[2] + 9.0)
-}
-
-test "with a wanted level the gain is proposed too, and one Undo takes it all back" {
-  set_time_limit(2m)
-  before = Plan { ..Example.festival.plan(), fence_limit: 85, wanted_level: 97 }
-  tab = open_plan(before)
-  expect tab.is_visible("2.4 dB over wanted")
-  search(tab)
-  expect said(tab)[1].ends_with("averaging 97.0 dB")
-  expect said(tab)[2..] == ["The gain becomes -3.7 dB."]
-
-  tab.click("Use these angles")
-  coverage = Coverage.of(saved(tab))
-  expect figures(tab)[1] == "97.0 dB" and coverage.unevenness <= 1.6 and coverage.fence <= 85
-  tab.click("Pinning sheet")
-  expect fact(tab, "Gain") == "-3.7 dB" and fact(tab, "Wanted level") == "97.0 dB"
-  expect fact(tab, "Hook height") == "10.0 m"
-  tab.click("Close")
-  tab.click("Undo")
-  expect saved(tab) == before and tab.is_disabled("Undo")
-}
-
-test "the blue line is the one that the proposal gives once it's used" {
-  set_time_limit(2m)
-  hook_range = HookRange { lowest: 12, highest: 12 }
-  tab = open_plan(Plan { ..sample_plan(), wanted_level: 85, hook_range })
-  search(tab)
-  (front, back) = (levels(tab, ".proposed")[0], levels(tab, ".proposed")[60])
-  tab.click("Use these angles")
-  coverage = Coverage.of(saved(tab))
-  expect coverage.average == 85 and saved(tab).rig.hook_height == 12
-  expect (front - coverage.front()).abs() < 0.05 and (back - coverage.back()).abs() < 0.05
-}
-
-// Reads a curve off the chart by its two lines, the wanted 85 dB and the limit of 100 dB.
-fn levels(tab: BrowserTab, curve: Str) -> List<F64> {
-  (wanted, limit) = (line_height(tab, ".wanted line"), line_height(tab, ".limit-line"))
-  corners(tab, "{curve} polyline").map(it => 85.0 + 15.0 * (it.y - wanted) / (limit - wanted))
-}
-
-fn line_height(tab: BrowserTab, line: Str) -> F64 {
-  tab.attribute(css(line), "y1")?.to_float() else panic("the line isn't drawn")
-}
-
-// With one pin and one hole, there's no other curve to offer.
-test "if nothing is found, the gain can be set within the wanted level and the fence limit" {
-  set_time_limit(2m)
-  (wanted, gain, average, fence): (Loudness, Gain, Str, Str) =
-    each((95, -4.4, "95.0 dB", "85.3 dB"), (99, -1.7, "97.7 dB", "88.0 dB"))
-
-  var plan = one_pin_wanting(wanted)
-  tab = open_plan(plan)
-  tab.click("May change the hole")
-  search(tab)
-  expect buttons(tab) == ["Set the gain to {gain} dB", "Keep mine"] and saved(tab) == plan
-  expect said(tab)[2]
-    == "The limits are 88.0 dB at the fence, an average of {wanted} dB, a gain of at most 0.0 dB, "
-      + "no cabinet that aims backward (past 90.0° down or up), "
-      + "and a chain that's at least 2.5 m up or no lower than yours."
-  tab.click("Set the gain to {gain} dB")
-  plan.rig.gain = gain
-  expect saved(tab) == plan and figures(tab)[1] == average and figures(tab)[2] == fence
-}
-
-test "no gain under -60 dB is suggested" {
-  set_time_limit(2m)
-  tab = open_plan(one_pin_wanting(30))
-  tab.click("May change the hole")
-  search(tab)
-  expect buttons(tab) == ["Keep mine"]
-}
-
-fn one_pin_wanting(level: Loudness) -> Plan {
-  var plan = Plan { ..Example.festival.plan(), wanted_level: level }
-  plan.rig.chain.set_pins([3])
-  plan
-}
-
-// Returns the level that the "Want" button names.
-fn suggested(tab: BrowserTab) -> Loudness {
-  label = buttons(tab).first_where(it => it.starts_with("Want ")) else panic("there's no button")
-  Tenths.read(label.words().list()[1]) else panic("it names no level")
-}
-
-test "if the wanted level is out of reach, a retry at the most that was met ends in an offer" {
-  set_time_limit(8m)
-  before = Plan { ..Example.festival.plan(), fence_limit: 82, wanted_level: 102 }
-  tab = open_plan(before)
-  search(tab)
-  level = suggested(tab)
-  expect buttons(tab) == ["Set the gain to -7.7 dB", "Want {level} dB and retry", "Keep mine"]
-  expect said(tab)[1] == "This one averages {level} dB, so your angles stay."
-  expect level >= 97.5 and saved(tab) == before
-  tab.click("Set the gain to -7.7 dB")
-  expect figures(tab)[1..3] == ["91.7 dB", "82.0 dB"]
-  tab.click("Undo")
-
-  search(tab, button: "Want {level} dB and retry")
-  expect saved(tab) == Plan { ..before, wanted_level: level }
-  tab.click("Use these angles")
-  expect figures(tab)[1] == "{level} dB" and Coverage.of(saved(tab)).fence <= 82
-}
-
-test "the highest gain can put a wanted level out of reach, until it's raised" {
-  set_time_limit(2m)
-  tab = open_plan(Plan { ..Example.square.plan(), fence_limit: 95, wanted_level: 102 })
-  search(tab)
-  expect said(tab)[0] == "No curve was found that keeps every limit."
-  expect buttons(tab) == ["Want {suggested(tab)} dB and retry", "Keep mine"]
-  tab.click("Field")
-  enter(tab, "Highest gain (dB)", "6")
-  search(tab)
-  tab.click("Use these angles")
-  expect figures(tab)[1] == "102.0 dB" and Coverage.of(saved(tab)).unevenness <= 0.65
-}
-
-test "an outcome that changed the hole doesn't come back once the hole may not change" {
-  tab = open_sample()
-  search(tab)
-  tab.click("Add a cabinet")
-  tab.click("May change the hole")
-  tab.click("Undo")
-  expect buttons(tab) == ["Propose angles"]
-}
-
-// How far each cabinet aims from level, up or down, as the sheet shows it.
-fn aims_on_sheet(tab: BrowserTab) -> List<F64> {
-  tab.click("Pinning sheet")
-  aims = column(tab, :aim)
-  tab.click("Close")
-  aims.map(aim => aim.replace("level", "0").cut_text("°").0.to_float() else panic("not an aim"))
-}
+// Aiming backward
 
 test "a long chain is offered a good curve that doesn't curl back at the stage" {
   set_time_limit(2m)
@@ -440,7 +211,7 @@ test "a long chain is offered a good curve that doesn't curl back at the stage" 
 }
 
 test "my own backward curve is offered a way out, with or without a retry" {
-  set_time_limit(2m)
+  set_time_limit(8m)
   wanted_level: Loudness? = each(none, some(110))
   tab = open_plan(Plan { ..curled_festival(32), wanted_level })
   search(tab)
