@@ -314,6 +314,15 @@ test "removing a pin that's in use moves its hinges, and the last pin stays" {
   expect pinned(tab) == "10° 10° 10°" and tab.is_visible("Keep from 1 to 32 pins.")
 }
 
+test "removing the pin that every hinge is on moves them all, and the figures follow" {
+  tab = open_tab("/")
+  tab.click("Rigging")
+  tab.click("Remove: 3°")
+  expect tab.is_visible("11 hinges moved to the nearest pin that's left.")
+  expect pinned(tab) == "2° 2° 2° 2° 2° 2° 2° 2° 2° 2° 2°"
+  expect figures(tab)[0] == "±2.83 dB" and figures(tab)[2] == "90.3 dB"
+}
+
 test "one click on a pin's × removes it, and enters the one that's half typed" {
   tab = open_tab("/")
   tab.click("Rigging")

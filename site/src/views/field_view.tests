@@ -96,6 +96,21 @@ test "typing the barrier's height says how high the hook now is, and its distanc
   expect fact(tab, "Hook height") == "8.5 m"
 }
 
+test "lowering the barrier says so too, but Undo and Redo say nothing" {
+  tab = open_tab("/")
+  tab.click("Field")
+  enter(tab, "Barrier height", "-2")
+  expect news(tab) == ["The hook is now 12.0 m above the ground, which is level with the barrier."]
+  tab.click("Pinning sheet")
+  expect fact(tab, "Hook height") == "12.0 m" and fact(tab, "Lowest corner") == "7.96 m"
+  tab.click("Close")
+  tab.click("Dismiss")
+  tab.click("Undo")
+  expect saved(tab).field.barrier().height == 0 and news(tab) == []
+  tab.click("Redo")
+  expect saved(tab).field.barrier().height == -2 and news(tab) == []
+}
+
 test "dragging the barrier up says so once, when the drag is kept, however it ends" {
   (key, is_kept) =
     each(("", true), ("escape", false), ("left", true), ("ctrl+z", false), ("ctrl+shift+z", true))

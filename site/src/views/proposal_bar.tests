@@ -58,6 +58,19 @@ test "a proposal is only previewed until it's used, and can then be undone" {
   expect pinned(tab) == "1° 2° 5°" and tab.is_visible("Hole 6")
 }
 
+test "the Festival's offer is what its sheet then has" {
+  set_time_limit(2m)
+  tab = open_tab("/")
+  expect figures(tab)[0] == "±3.55 dB" and figures(tab)[2] == "89.7 dB"
+  search(tab)
+  angles = "0° 0° 0° 0° 0° 1° 3° 3° 4° 10° 10°"
+  expect said(tab) == ["More even: ±1.55 dB, with 88.0 dB at the fence.", "{angles} on hole 14, averaging 100.7 dB"]
+  tab.click("Use these angles")
+  tab.click("Pinning sheet")
+  expect column(tab, :pin).join(" ") == "frame {angles}" and fact(tab, "Frame tilt") == "5.3° down"
+  expect fact(tab, "Load on the hook") == "710.0 kg" and fact(tab, "Lowest corner") == "5.86 m"
+}
+
 // The second curve is 3.1 dB below the sample's average, but only 2.0 dB below the first's.
 test "a tighter fence limit costs some evenness, and asking again soon finds nothing more" {
   set_time_limit(2m)
@@ -166,6 +179,19 @@ test "with a range the hook's height is proposed too, but not with half of one" 
   expect fact(tab, "Hook height") == "13.0 m" and fact(tab, "Gain") == "0.0 dB"
 }
 
+test "with a wanted level and a range, one offer sets both the gain and the height" {
+  set_time_limit(2m)
+  hook_range = HookRange { lowest: 7, highest: 13 }
+  tab = open_plan(Plan { ..Example.festival.plan(), fence_limit: 82, wanted_level: 98, hook_range })
+  search(tab)
+  expect said(tab) == [
+    "More even: ±2.53 dB, with 82.0 dB at the fence.",
+    "0° 0° 0° 0.5° 0.5° 1° 3° 5° 10° 10° 10° on hole 18, averaging 98.0 dB",
+    "The gain becomes -1.2 dB.",
+    "The hook's height becomes 13.0 m.",
+  ]
+}
+
 test "the hook is brought into its range, though my angles would hang too low there" {
   set_time_limit(2m)
   tab = open_plan(Plan { ..low_rig(6.5), hook_range: HookRange { lowest: 5, highest: 6 } })
@@ -208,6 +234,14 @@ test "a long chain is offered a good curve that doesn't curl back at the stage" 
   tab.click("Use these angles")
   expect aims_on_sheet(tab).size == 24 and aims_on_sheet(tab).filter(aim => aim > 90.0) == []
   expect F64(Coverage.of(saved(tab)).unevenness) < to_beat
+}
+
+test "a backward start leads to nearly as even a curve as the Festival's own does" {
+  set_time_limit(2m)
+  tab = open_plan(curled_festival(32))
+  search(tab)
+  expect said(tab)[0] == "More even: ±1.57 dB, with 88.0 dB at the fence."
+  expect said(tab)[1].starts_with("0° 0° 0° 0° 0.5° 1° 2° 4° 4° 10° 10° on hole 14,")
 }
 
 test "my own backward curve is offered a way out, with or without a retry" {

@@ -2,6 +2,7 @@ import json
 import test_tabs { BrowserTab, css }
 import ../pages { column, enter, fact, open_plan, open_sample }
 import ../rules/chain { Angle, Chain, Degrees, Kind }
+import ../rules/examples { Example }
 import ../rules/field { Mark }
 import ../rules/plan { Plan }
 import ../rules/rig { Frame, Gain, HookHeight, Rig, Tenths }
@@ -105,6 +106,36 @@ test "the page and the paper name the first cabinet that's bent backward by hand
   tab.set_printing(true)
   expect column(tab, :aim)[number - 1] == aim
   expect backward_warnings(tab, ".pinning-sheet") == warnings
+}
+
+test "the warnings come in order, and only the sheet has the one for the fence" {
+  var plan = Plan { ..curled_festival(32), fence_limit: 60 }
+  plan.rig.hook_height = 4
+  tab = open_plan(plan)
+  of_the_chain: List<Text> = [
+    "The chain hangs only 1.8 m above the ground. Raise the hook, or take off a cabinet.",
+    "Cabinet 10 aims backward, at 97.6° down. Straighten the chain, or use another hole.",
+  ]
+
+  expect tab.texts(css("main .alert")) == of_the_chain
+  tab.click("Pinning sheet")
+  expect tab.texts(css("dialog .alert")) == ["This hang is over the fence limit."] + of_the_chain
+}
+
+test "a cabinet that's tipped up past 90° aims backward too" {
+  var plan = Example.festival.plan()
+  for _ in 0..12 { plan.rig.chain.add_cabinet() }
+  plan.rig.chain.set_pins([0, 20])
+  for i in 0..23 {
+    plan.rig.chain.bend(i, if i < 10 { 20 } else { 0 })
+  }
+
+  plan.rig.frame.hook_at(1)
+  tab = open_plan(plan)
+  warning = "Cabinet 1 aims backward, at 116.7° up. Straighten the chain, or use another hole."
+  expect tab.texts(css("main .alert")) == [warning]
+  tab.click("Pinning sheet")
+  expect tab.texts(css("dialog .alert")).has(warning)
 }
 
 // The chain's foot is 7.88 m up, and the ground below it is as high as the barrier's.

@@ -61,6 +61,20 @@ test "turning down starts from the gain that's set" {
   expect saved(tab) == plan
 }
 
+test "turning down is left out if the gain would have to go under -60 dB" {
+  set_time_limit(2m)
+  (level, fence, offered): (Loudness, Str, List<Text>) = each(
+    (120, "89.7 dB", ["Turn down 59.7 dB and retry", "Keep mine"]),
+    (121, "90.7 dB", ["Keep mine"]),
+  )
+
+  var plan = Plan { ..Example.festival.plan(), fence_limit: 30 }
+  plan.rig.models[0].level = level
+  tab = open_plan(plan)
+  search(tab)
+  expect figures(tab)[2] == fence and buttons(tab) == offered
+}
+
 // With a wanted level
 
 // With one pin and one hole, there's no other curve to offer.
