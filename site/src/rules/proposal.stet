@@ -24,17 +24,22 @@ pub type Verdict =
   | height_not_allowed
   | does_not_fit
 
+// The crowd's average has to be just the wanted level. If there's none, it only has a floor.
+pub type Average = exactly(Tenths) | at_least(Tenths)
+
 // What a proposal has to keep to replace a plan's angles: the unevenness to get under, the most at
-// the fence, the least that the crowd gets on average, and the least room below the chain, in
-// meters.
-pub data Limits { unevenness: Hundredths, fence: Tenths, average: Tenths, clearance: F64 }
+// the fence, the crowd's average, and the least room below the chain, in meters.
+pub data Limits { unevenness: Hundredths, fence: Tenths, average: Average, clearance: F64 }
 
 pub fn Limits.of(plan: Plan) -> Limits {
   coverage = Coverage.of(plan)
   Limits {
     unevenness: coverage.unevenness,
     fence: plan.fence_limit,
-    average: plan.wanted_level else (coverage.average - max_loss),
+    average: match plan.wanted_level {
+      some(wanted) => :exactly(wanted)
+      none => :at_least(coverage.average - max_loss)
+    },
     clearance: if plan.clearance() < headroom { plan.clearance() } else { headroom },
   }
 }
@@ -92,8 +97,8 @@ pub fn Proposal.verdict(self, plan: Plan) -> Verdict {
   (proposed, limits) = (Coverage.of(tried), Limits.of(plan))
   if proposed.fence > limits.fence { return :too_loud }
   if proposed.unevenness >= limits.unevenness { return :no_more_even }
-  if plan.wanted_level is some(wanted) and proposed.average != wanted { return :off_level }
-  if proposed.average < limits.average { return :too_quiet }
+  if limits.average is :exactly(wanted) and proposed.average != wanted { return :off_level }
+  if limits.average is :at_least(floor) and proposed.average < floor { return :too_quiet }
   if tried.clearance() >= limits.clearance { :better } else { :too_low }
 }
 

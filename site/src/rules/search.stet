@@ -26,35 +26,74 @@ const height_steps = [1, 2, 5, 10]
 // At first, a step that's this many decibels worse is still often taken.
 const first_temperature = 0.15
 
-// A trial that's too quiet for the crowd, hangs too low or aims backward is ruled out. The search
-// goes on from one only until it has another, since the start itself may be ruled out. It may go on
-// from one that's too loud, as the starting angles themselves may be.
-//
-// With a wanted level, `miss` is how far the trial is from it. For a trial that's no more even it's
-// the greatest number, since that one couldn't be offered at any level.
-type Trial { plan: Plan, is_too_loud: Bool, is_ruled_out: Bool, miss: F64 = 0.0, cost: F64 }
+// A trial's cost is counted in decibels of unevenness. A decibel over the fence limit or off the
+// wanted level costs as much as one of those, and so does a degree of overshoot or overturn.
+const cost_per_meter_too_low = 10.0
+const cost_per_decibel_too_quiet = 10.0
 
-fn Trial.new(take plan: Plan, limits: Limits) -> Trial {
-  coverage = Coverage.of(plan)
-  if plan.wanted_level is not none { return Trial.at_most_gain(plan, coverage, limits) }
-  var trial = Trial.as_it_is(plan, coverage, limits)
-  if coverage.average < limits.average {
-    trial.is_ruled_out = true
-    trial.cost += 10.0 * F64(limits.average - coverage.average)
-  }
+// With a wanted level, this is added for being less even than the plan's own angles. A steeper cost
+// for that, or for missing the level, traps the search in the first curve that gives the level.
+const cost_per_decibel_less_even = 2.0
 
-  trial
+// How far a trial is from the wanted level. One that's no more even than the plan's own angles
+// couldn't be offered at any level, so its distance doesn't count.
+type Miss = no_level_wanted | decibels(Tenths) | no_more_even
+
+// The search goes on from a trial that's ruled out only until it has another, since the start
+// itself may be ruled out. It may go on from one that's over a level, as the starting angles may
+// be. The cost steers the search, and `beats` picks the trial to propose.
+type Trial {
+  plan: Plan,
+  is_ruled_out: Bool,
+  is_over_fence_limit: Bool,
+  is_over_wanted_level: Bool,
+  miss: Miss,
+  cost: F64,
 }
 
-// Judges all but the crowd's level.
-fn Trial.as_it_is(take plan: Plan, coverage: Coverage, limits: Limits) -> Trial {
-  excess = max(F64(coverage.fence - limits.fence), 0.0)
-  clearance = plan.clearance()
-  sunk = max(limits.clearance - clearance, 0.0) + max(-clearance, 0.0)
-  hang = Hang.of(plan.rig)
-  cost = F64(coverage.unevenness) + excess + overshoot(plan, hang) + 10.0 * sunk + overturn(hang)
-  is_ruled_out = clearance < limits.clearance or hang.first_backward() is not none
-  Trial { plan, is_too_loud: excess > 0.0, is_ruled_out, cost }
+fn Trial.new(take plan: Plan, limits: Limits) -> Trial {
+  coverage = settle_gain(edit plan)
+  (hang, clearance) = (Hang.of(plan.rig), plan.clearance())
+  is_too_quiet = limits.average is :at_least(floor) and coverage.average < floor
+
+  // A meter below the ground counts again, since the limit itself may be down there.
+  meters_too_low = max(limits.clearance - clearance, 0.0) + max(-clearance, 0.0)
+  cost = F64(coverage.unevenness)
+    + max(F64(coverage.fence - limits.fence), 0.0)
+    + overshoot(plan, hang)
+    + cost_per_meter_too_low * meters_too_low
+    + overturn(hang)
+    + cost_of_average(coverage, limits)
+
+  Trial {
+    plan,
+    is_ruled_out: is_too_quiet or clearance < limits.clearance or hang.first_backward() is not none,
+    is_over_fence_limit: coverage.fence > limits.fence,
+    is_over_wanted_level: limits.average is :exactly(wanted) and coverage.average > wanted,
+    miss: Miss.of(coverage, limits),
+    cost,
+  }
+}
+
+// The gain needs no searching, since only one can give a wanted level, or come nearest to it. This
+// sets that one if a level is wanted, and returns the coverage that the plan then has.
+fn settle_gain(edit plan: Plan) -> Coverage {
+  coverage = Coverage.of(plan)
+  if plan.wanted_level is none { return coverage }
+  gain = max(most_gain(plan, coverage), least_gain)
+  step = gain - plan.rig.gain
+  plan.rig.gain = gain
+  coverage.louder_by(step)
+}
+
+fn cost_of_average(coverage: Coverage, limits: Limits) -> F64 {
+  match limits.average {
+    :at_least(floor) => cost_per_decibel_too_quiet * max(F64(floor - coverage.average), 0.0)
+    :exactly(wanted) => {
+      less_even = max(F64(coverage.unevenness - limits.unevenness), 0.0)
+      F64(wanted - coverage.average).abs() + cost_per_decibel_less_even * less_even
+    }
+  }
 }
 
 // The degrees by which the worst cabinet aims backward, which lead the search out of such a start.
@@ -62,22 +101,6 @@ fn overturn(hang: Hang) -> F64 {
   var most = max_aim
   for cabinet in hang.cabinets { most = max(most, cabinet.aim.to_degrees().abs()) }
   most - max_aim
-}
-
-// The gain needs no searching, since only one can give the wanted level, or come nearest to it.
-fn Trial.at_most_gain(take plan: Plan, before: Coverage, limits: Limits) -> Trial {
-  gain = max(most_gain(plan, before), least_gain)
-  coverage = before.louder_by(gain - plan.rig.gain)
-  plan.rig.gain = gain
-
-  var trial = Trial.as_it_is(plan, coverage, limits)
-  miss = F64(limits.average - coverage.average).abs()
-  trial.is_too_loud = trial.is_too_loud or coverage.average > limits.average
-  trial.miss = if coverage.unevenness < limits.unevenness { miss } else { F64.max_value() }
-
-  // Steeper costs than these trap the search in the first curve that gives the level.
-  trial.cost += miss + 2.0 * max(F64(coverage.unevenness - limits.unevenness), 0.0)
-  trial
 }
 
 // A chain that points at the sky covers the field evenly with its spill, and wastes its sound. So
@@ -94,12 +117,28 @@ fn overshoot(plan: Plan, hang: Hang) -> F64 {
   max(least, 0.0)
 }
 
+fn Miss.of(coverage: Coverage, limits: Limits) -> Miss {
+  :exactly(wanted) = limits.average else return :no_level_wanted
+  if coverage.unevenness >= limits.unevenness { return :no_more_even }
+  :decibels((wanted - coverage.average).abs())
+}
+
+fn Miss.is_less_than(self, other: Miss) -> Bool {
+  match (self, other) {
+    (:decibels(mine), :decibels(theirs)) => mine < theirs
+    (:decibels(_), :no_more_even) => true
+    else => false
+  }
+}
+
+fn Trial.is_over_a_level(self) -> Bool { @is_over_fence_limit or @is_over_wanted_level }
+
 // Each of these counts for more than all that follow it. So if a wanted level can't be met, the
 // best trial is the one that would keep every rule at the highest level below it.
 fn Trial.beats(self, other: Trial) -> Bool {
   if @is_ruled_out != other.is_ruled_out { return other.is_ruled_out }
-  if @is_too_loud != other.is_too_loud { return other.is_too_loud }
-  if @miss == other.miss { @cost < other.cost } else { @miss < other.miss }
+  if @is_over_a_level() != other.is_over_a_level() { return other.is_over_a_level() }
+  if @miss == other.miss { @cost < other.cost } else { @miss.is_less_than(other.miss) }
 }
 
 pub type Search {

@@ -26,7 +26,7 @@ test "no pinning of a short chain that keeps the limits beats the one that's fou
   plan.rig.hook_height = each(10, 3.9, 3)
   limits = Limits.of(plan)
   found = Trial(tried(searched(plan), plan), limits)
-  expect not found.is_too_loud and not found.is_ruled_out
+  expect not found.is_over_a_level() and not found.is_ruled_out
   for hole in 1..=7 {
     for i, upper in plan.rig.chain.pins {
       for lower in plan.rig.chain.pins[i..] {
