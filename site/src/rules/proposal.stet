@@ -72,14 +72,16 @@ pub fn Proposal.tried_on(self, plan: Plan) -> Plan? {
   tried
 }
 
-// The setup is the angles, the hole, the hook's height and the gain.
+// The setup is the angles, the hole, the hook's height and the gain. Each record of `a` is given
+// `b`'s setup and then compared whole, so a field that's added later has to stay the same too.
 pub spec fn differs_only_in_setup(a: Plan, b: Plan) -> Bool {
+  Rig { chain, frame, hook_height, gain, .. } = b.rig
   Plan { ..a, rig: b.rig } == b
-    and Rig { ..a.rig, chain: b.rig.chain, frame: b.rig.frame, hook_height: 2, gain: 0 }
-      == Rig { ..b.rig, hook_height: 2, gain: 0 }
-    and Frame { ..a.rig.frame, hole: 1 } == Frame { ..b.rig.frame, hole: 1 }
-    and a.rig.chain.pins == b.rig.chain.pins
-    and a.rig.chain.cabinets == b.rig.chain.cabinets
+    and Rig { ..a.rig, chain, frame, hook_height, gain } == b.rig
+    and a.rig.frame.holes == frame.holes
+    and Frame { ..a.rig.frame, hole: frame.hole } == frame
+    and a.rig.chain.pins == chain.pins
+    and a.rig.chain.cabinets == chain.cabinets
 }
 
 // Both plans are estimated afresh, so a proposal that was made for an earlier plan gets no credit.
@@ -103,24 +105,38 @@ pub fn Proposal.verdict(self, plan: Plan) -> Verdict {
 }
 
 pub fn adopt(edit plan: Plan, proposal: Proposal) -> Verdict {
-  // The plan changes only to one that's more even, and keeps the limits that it had before.
-  claim plan == old plan or is_improvement(plan, old plan)
-
-  // Whatever the rule says, a chain that people could walk under is still one.
-  claim if (old plan).clearance() >= 2.5 { plan.clearance() >= 2.5 }
-
-  // However the plan hung before, no proposal leaves a cabinet aiming at the stage.
-  claim plan == old plan or faces_the_field(plan)
-
-  // Nor are the amplifiers ever turned up past their limit, or the hook moved out of its range.
-  claim plan.rig.gain <= max(old plan.rig.gain, old plan.highest_gain)
-  claim plan.rig.hook_height <= max(old plan.rig.hook_height, (old plan.hook_range.highest) else 2)
-  claim plan.rig.hook_height >= min(old plan.rig.hook_height, (old plan.hook_range.lowest) else 40)
-
-  // A proposal like that is always taken, just as it was offered, and any other changes nothing.
+  // The rule: an improvement is always taken, just as it was offered, and any other proposal
+  // changes nothing.
   claim (result == :better)
     == (proposal.tried_on(old plan) is some(tried) and is_improvement(tried, old plan))
   claim if result == :better { proposal.tried_on(old plan) == plan } else { plan == old plan }
+
+  // The brief's promise follows from those two. It's kept because it holds them to that promise
+  // without going by the verdict or by `tried_on`.
+  claim plan == old plan or is_improvement(plan, old plan)
+
+  // The next five are guards. Each repeats a part of `is_improvement` on purpose, since the claims
+  // above would still hold if that part were dropped or loosened, and `verdict` with it.
+
+  // A chain that people could walk under is still one.
+  claim if (old plan).clearance() >= 2.5 { plan.clearance() >= 2.5 }
+
+  // However the plan hung before, no proposal leaves a cabinet aiming at the stage. This shares
+  // `faces_the_field` with the rule, so it guards that check's use, and tests guard its angle.
+  claim plan == old plan or faces_the_field(plan)
+
+  // The amplifiers are never turned up past their limit.
+  claim plan.rig.gain <= max(old plan.rig.gain, old plan.highest_gain)
+
+  // The hook is never raised or lowered past the end of its range, or toward an end that isn't
+  // entered.
+  claim if plan.rig.hook_height > old plan.rig.hook_height {
+    (old plan).hook_range.highest is some(highest) and plan.rig.hook_height <= highest
+  }
+
+  claim if plan.rig.hook_height < old plan.rig.hook_height {
+    (old plan).hook_range.lowest is some(lowest) and plan.rig.hook_height >= lowest
+  }
 
   // There's always a verdict, unless a level comes out as something other than a finite number.
   claim terminates
@@ -134,6 +150,7 @@ pub fn adopt(edit plan: Plan, proposal: Proposal) -> Verdict {
   verdict
 }
 
+// This is what `verdict` is proved against, so it shares none of its limits with `Limits`.
 pub spec fn is_improvement(after: Plan, before: Plan) -> Bool {
   // desk.use_proposal is proved much sooner without looking inside this.
   opaque

@@ -64,7 +64,10 @@ test "the Festival's offer is what its sheet then has" {
   expect figures(tab)[0] == "±3.55 dB" and figures(tab)[2] == "89.7 dB"
   search(tab)
   angles = "0° 0° 0° 0° 0° 1° 3° 3° 4° 10° 10°"
-  expect said(tab) == ["More even: ±1.55 dB, with 88.0 dB at the fence.", "{angles} on hole 14, averaging 100.7 dB"]
+  expect said(tab) == [
+    "More even: ±1.55 dB, with 88.0 dB at the fence.",
+    "{angles} on hole 14, averaging 100.7 dB",
+  ]
   tab.click("Use these angles")
   tab.click("Pinning sheet")
   expect column(tab, :pin).join(" ") == "frame {angles}" and fact(tab, "Frame tilt") == "5.3° down"
