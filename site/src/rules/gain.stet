@@ -1,4 +1,4 @@
-// How much gain a hang can take, and what to suggest when no proposal gives the wanted level.
+// How much gain a hang can take, and the ways out when the search has nothing to offer.
 import ./coverage { Coverage }
 import ./plan { Plan }
 import ./proposal { Proposal, is_improvement }
@@ -10,6 +10,29 @@ pub fn most_gain(plan: Plan, coverage: Coverage) -> Tenths {
   var room = plan.fence_limit - coverage.fence
   if plan.wanted_level is some(wanted) { room = min(room, wanted - coverage.average) }
   min(plan.rig.gain + room, plan.highest_gain)
+}
+
+// Turning down by `decibels` leaves the plan at `gain`.
+pub data Cut { decibels: Tenths, gain: Gain }
+
+// The cut that brings the plan's own angles just within the fence limit, given their coverage. It's
+// none if they're within it, or if no gain is that low. It's offered when no level is wanted, so
+// the highest gain doesn't come into it.
+pub fn cut_to_make(plan: Plan, coverage: Coverage) -> Cut? {
+  claim if Coverage.of(plan) returns mine {
+    if coverage.fence == mine.fence {
+      every gain: Gain {
+        (result?.gain == gain)
+          == (gain < plan.rig.gain and coverage_at(gain, plan).fence == plan.fence_limit)
+      }
+    }
+  }
+
+  claim if result is some(cut) { cut.gain == plan.rig.gain - cut.decibels }
+
+  decibels = coverage.fence - plan.fence_limit
+  if decibels <= 0 { return none }
+  Cut { decibels, gain: try Gain.of(plan.rig.gain - decibels) }
 }
 
 // The gain that brings the plan's own angles nearest to the wanted level, unless it's set already.

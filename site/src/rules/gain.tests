@@ -7,6 +7,17 @@ fn festival(fence_limit: Loudness, wanted: Loudness, highest_gain: Gain = 0) -> 
   Plan { ..Example.festival.plan(), fence_limit, wanted_level: wanted, highest_gain }
 }
 
+fn cut_for(fence_limit: Loudness, highest_gain: Gain = 0) -> Cut? {
+  plan = Plan { ..Example.festival.plan(), fence_limit, highest_gain }
+  cut_to_make(plan, Coverage.of(plan))
+}
+
+test "the cut is what the fence is over its limit by, whatever the highest gain" {
+  expect cut_for(89.7) is none
+  expect cut_for(89.6) == Cut { decibels: 0.1, gain: -0.1 }
+  expect cut_for(84, highest_gain: -20) == Cut { decibels: 5.7, gain: -5.7 }
+}
+
 test "the gain to set is held down by whichever limit is nearest" {
   expect gain_to_set(festival(82, 102)) == -7.7
   expect gain_to_set(festival(88, 95)) == -4.4

@@ -4,7 +4,7 @@ import ./warnings
 import ../adviser
 import ../desk
 import ../rules/coverage { Coverage }
-import ../rules/gain { gain_to_set, level_to_want }
+import ../rules/gain { cut_to_make, gain_to_set, level_to_want }
 import ../rules/hang { max_aim }
 import ../rules/plan { Plan, headroom }
 import ../rules/proposal { Proposal, max_loss }
@@ -124,36 +124,28 @@ view SearchLimits() {
 }
 
 view WaysOut(proposal: Proposal) {
-  fn retry_at(level: Loudness) {
+  fn turn_down_and_retry(gain: Gain) {
+    desk.set_gain(gain)
+    adviser.propose(@may_change_hole)
+  }
+
+  fn want_and_retry(level: Loudness) {
     desk.set_wanted_level(level)
     adviser.propose(@may_change_hole, known: proposal)
   }
 
   if desk.plan.wanted_level is none {
-    <TurnDown/>
+    if cut_to_make(desk.plan, desk.coverage) is some(cut) {
+      <button on.click={turn_down_and_retry(cut.gain)}>
+        "Turn down {cut.decibels} dB and retry"
+      </button>
+    }
   } else {
     if gain_to_set(desk.plan) is some(gain) {
       <button on.click={desk.set_gain(gain)}>"Set the gain to {gain} dB"</button>
     }
     if level_to_want(desk.plan, proposal) is some(level) {
-      <button on.click={retry_at(level)}>"Want {level} dB and retry"</button>
+      <button on.click={want_and_retry(level)}>"Want {level} dB and retry"</button>
     }
   }
-}
-
-// If the current angles are too loud at the fence, this offers the cut in gain that would mend
-// that.
-view TurnDown() {
-  live excess = desk.coverage.fence - desk.plan.fence_limit
-
-  fn retry_at(gain: Gain) {
-    desk.set_gain(gain)
-    adviser.propose(@may_change_hole)
-  }
-
-  if not desk.is_too_loud { return }
-
-  quieter = Gain.of(desk.plan.rig.gain - @excess) else return
-
-  <button on.click={retry_at(quieter)}>"Turn down {@excess} dB and retry"</button>
 }
