@@ -1,4 +1,16 @@
 // The plan that's being worked on, which is saved in the browser, and its history.
+//
+// Each of these ends a drag. One that's kept becomes a step of its own, which Undo can take back.
+// The hook is announced if its height above the ground has changed because the barrier's has.
+//
+//                                 The drag is            Taken back by   Announces the hook
+//   change, set_…, use_proposal   kept first             Undo            yes
+//   replace_plan                  kept first             Undo            no
+//   go_back                       kept, and then undone  Redo            no
+//   go_forward                    kept first             Undo            only for the drag
+//   end_drag                      kept                   Undo            yes
+//   cancel_drag                   dropped                nothing         no
+//   start_afresh                  dropped                nothing         no
 import storage
 import extra/undo
 import widgets/toasts
@@ -13,6 +25,8 @@ import ./rules/sound { Sound }
 
 // A drag shows a draft, which is saved as one step when its pointer is lifted.
 data Drag { pointer: Int, draft: Plan }
+
+type News = announce_hook | say_nothing
 
 // The area `:unsent` outlasts a crash. Until a plan is saved there, the page starts from the one
 // that an earlier version of it kept in `:local`.
@@ -37,26 +51,10 @@ fn start_afresh() {
   @drag = none
 }
 
-// Changes the plan on the screen, as one step that can be undone. Any drag ends first, as a step of
-// its own.
 pub fn change(make_change: fn(edit Plan)) {
   var next = copy @plan
   make_change(edit next)
-  announce_hook(next)
-  step_to(next)
-}
-
-// The sheet measures the hook from the ground below it, which goes up and down with the barrier.
-fn announce_hook(next: Plan) {
-  if next.field.ground_below_hook() == @saved.field.ground_below_hook() { return }
-  height = next.hook_above_ground()
-  toasts.show("The hook is now {height} m above the ground, which is level with the barrier.")
-}
-
-fn step_to(next: Plan) {
-  if @plan != @saved { @history.record(@saved) }
-  if next != @plan { @history.record(@plan) }
-  save(next)
+  step_to(next, :announce_hook)
 }
 
 pub fn set_gain(gain: Gain) { change(plan => plan.rig.gain = gain) }
@@ -64,7 +62,7 @@ pub fn set_wanted_level(level: Loudness?) { change(plan => plan.wanted_level = l
 pub fn set_title(title: Str) { change(plan => plan.title = title) }
 
 // This is the only way from an example or a file into the plan.
-pub fn replace_plan(other: Plan) { step_to(other) }
+pub fn replace_plan(other: Plan) { step_to(other, :say_nothing) }
 
 // This is the only way from a proposal into the plan.
 pub fn use_proposal(proposal: Proposal) {
@@ -81,30 +79,22 @@ pub fn use_proposal(proposal: Proposal) {
     any save(next) returned _ { next == tried }
   }
 
-  var adopted = copy @plan
-  _ = adopt(edit adopted, proposal)
-  announce_hook(adopted)
-  step_to(adopted)
+  change(plan => _ = adopt(edit plan, proposal))
 }
 
 pub fn go_back() {
   // A drag is kept without a word, since it's what is undone.
-  step_to(copy @plan)
+  keep_drag(:say_nothing)
   var next = copy @saved
   @history.undo(edit next)
   save(next)
 }
 
 pub fn go_forward() {
-  keep_drag()
+  keep_drag(:announce_hook)
   var next = copy @saved
   @history.redo(edit next)
   save(next)
-}
-
-fn save(next: Plan) {
-  @drag = none
-  if next != @saved { @store.set(next) }
 }
 
 // Returns false for any button but the main one, and for a second finger. What's being typed is
@@ -127,11 +117,29 @@ pub fn drag_to(event: PointerEvent, make_change: fn(edit Plan)) {
 }
 
 pub fn end_drag(event: PointerEvent) {
-  if is_dragging(event) { keep_drag() }
-}
-
-fn keep_drag() {
-  change(_ => {})
+  if is_dragging(event) { keep_drag(:announce_hook) }
 }
 
 pub fn cancel_drag() { @drag = none }
+
+fn keep_drag(news: News) { step_to(copy @plan, news) }
+
+// Every step that Undo can take back is made here. A drag's draft is recorded as one before it.
+fn step_to(next: Plan, news: News) {
+  if news == :announce_hook { announce_hook(next) }
+  if @plan != @saved { @history.record(@saved) }
+  if next != @plan { @history.record(@plan) }
+  save(next)
+}
+
+// The sheet measures the hook from the ground below it, which goes up and down with the barrier.
+fn announce_hook(next: Plan) {
+  if next.field.ground_below_hook() == @saved.field.ground_below_hook() { return }
+  height = next.hook_above_ground()
+  toasts.show("The hook is now {height} m above the ground, which is level with the barrier.")
+}
+
+fn save(next: Plan) {
+  @drag = none
+  if next != @saved { @store.set(next) }
+}
