@@ -1,9 +1,8 @@
-import browser
-import router
 import widgets/toasts
 import widgets/tooltips
 import ./desk
 import ./opener
+import ./typing
 import ./settings/settings { Settings }
 import ./views/chain_view { ChainView }
 import ./views/field_view { FieldView }
@@ -26,43 +25,17 @@ claim before Files.download(file) {
   any Files.from_bytes(_, _, _) returned made { made == file }
 }
 
-fn button_under(event: PointerEvent) -> HTMLElement? {
-  target = try (try (try browser.event_of(event.handle)).target).as<Element>()
-  (try target.closest("button, [role=button], label:has([type=checkbox])")).as<HTMLElement>()
-}
-
 view Page() {
   var is_sheet_open = false
-
-  // What's typed in a field isn't in the plan until it's entered, or the field is left.
-  var is_typing = false
-  var is_holding_focus = false
-
-  task guard_typing {
-    run while @is_typing
-
-    await router.ask_before_leaving("Leave without what you've just typed?")
-  }
-
-  // Entering a field can move a button out from under the pointer, which would lose its click. So
-  // a button takes the focus from such a field when it's released, and not when it's pressed.
-  fn press(event: PointerEvent) {
-    @is_holding_focus = @is_typing and button_under(event) is not none
-    if @is_holding_focus { event.prevent_default() }
-  }
-
-  fn release(event: PointerEvent) {
-    if @is_holding_focus and button_under(event) is some(button) { button.focus() }
-  }
 
   <div
     class="app dark"
     on.keydown={toolbar.press(event)}
-    on.input={@is_typing = true}
-    on.change={@is_typing = false}
-    on.focusout={@is_typing = false}
-    on.mousedown={press(event)}
-    on.mouseup={release(event)}
+    on.input={typing.begin()}
+    on.change={typing.end()}
+    on.focusout={typing.end()}
+    on.mousedown={typing.hold_focus(event)}
+    on.mouseup={typing.pass_focus(event)}
   >
     <header>
       <img src="/icon.svg" alt="" width="32" height="32"/>

@@ -3,6 +3,7 @@ import widgets/combobox { MultiSelect, Option }
 import widgets/toasts
 import ../desk
 import ../rules/chain { Angle, Degrees, max_pins }
+import ../typing
 import ../words
 
 const common_pins: List<Angle> = [0, 0.25, 0.5, 1, 1.5, 2, 2.5, 3, 4, 5, 6, 7, 7.5, 8, 10, 12, 15]
@@ -60,19 +61,20 @@ pub view Pins() {
   }
 
   // A click on a × enters what's typed too, as a click anywhere else does. The emptied field gets
-  // the focus back, and tells the page that its typing is no longer at risk.
+  // the focus back. The one that it replaces sends no event, so `Page` can't tell that the typing
+  // has ended.
   fn change(options: [Option]) {
     removed = @chosen.filter(it => not options.has(it))
     if removed.is_empty() or @typed.is_blank() { return choose(options) }
     leave()
     choose(@chosen.filter(it => not removed.has(it)))
     Window.focus("pins")
-    Window.report_change("pins")
+    typing.end()
   }
 
   // A × mustn't take the focus when it's released, since the new key would replace it before its
   // click. `allows_custom` would end a pin at its decimal comma.
-  <div on.mouseup={event.stop_propagation()}>
+  <typing.KeepsFocus>
     <MultiSelect
       key={@times_left}
       id="pins"
@@ -84,7 +86,7 @@ pub view Pins() {
       on.change={change(value)}
       on.blur={leave()}
     />
-  </div>
+  </typing.KeepsFocus>
   <p class="hint">
     "Every hinge uses one of these. To add one, type it as in 1.5, and press Enter."
   </p>

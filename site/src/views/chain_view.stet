@@ -51,6 +51,8 @@ pub view ChainView() {
       <h2>"The chain"</h2>
       <p class="hint">"Drag a cabinet, the hook or the tail sideways."</p>
     </header>
+    // A finger doesn't leave a field by itself. A handle's drag enters what's typed, and this does
+    // the same for a press that misses every handle.
     <svg
       id="chain"
       class="drawing"
