@@ -1,7 +1,7 @@
 // The plan that's being worked on, which is saved in the browser, and its history.
 //
-// Each of these ends a drag. One that's kept becomes a step of its own, which Undo can take back.
-// The hook is announced if its height above the ground has changed because the barrier's has.
+// Each function in this table ends any drag, and a drag that's kept is a step of its own for Undo.
+// Those that announce the hook say how high it now is, but only if the barrier's height changed.
 //
 //                                 The drag is            Taken back by   Announces the hook
 //   change, set_…, use_proposal   kept first             Undo            yes

@@ -111,12 +111,12 @@ pub fn adopt(edit plan: Plan, proposal: Proposal) -> Verdict {
     == (proposal.tried_on(old plan) is some(tried) and is_improvement(tried, old plan))
   claim if result == :better { proposal.tried_on(old plan) == plan } else { plan == old plan }
 
-  // The brief's promise follows from those two. It's kept because it holds them to that promise
-  // without going by the verdict or by `tried_on`.
+  // This is SPEC.md's promise. It follows from those two, and is kept since it doesn't go by the
+  // verdict or by `tried_on`, so it still binds if they're reworded.
   claim plan == old plan or is_improvement(plan, old plan)
 
-  // The next five are guards. Each repeats a part of `is_improvement` on purpose, since the claims
-  // above would still hold if that part were dropped or loosened, and `verdict` with it.
+  // The next five guard against an edit to `is_improvement`. Each repeats a part of it on purpose,
+  // since the claims above would still hold if that part were loosened, and `verdict` with it.
 
   // A chain that people could walk under is still one.
   claim if (old plan).clearance() >= 2.5 { plan.clearance() >= 2.5 }
